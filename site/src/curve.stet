@@ -1,0 +1,101 @@
+// Follows the shadow through a series of moments, and joins only those that may be joined.
+import ./dial { Dial, Fate }
+import ./instant { Instant }
+import ./point { Point }
+
+pub data Sample { instant: Instant, fate: Fate }
+pub data Mark { instant: Instant, point: Point }
+pub data Segment { from: Mark, to: Mark }
+
+// In a loop, the first sample follows the last.
+pub type Curve { pub readonly samples: List<Sample>, pub readonly is_loop: Bool }
+
+pub fn Sample.mark(self) -> Mark? {
+  :marked(point) = @fate else return none
+  Mark { instant: @instant, point }
+}
+
+// Samples each of the moments, and one more wherever the shadow crosses the edge of the field.
+pub fn Curve.new(dial: Dial, instants: [Instant], is_loop: Bool) -> Curve {
+  claim every sample in result.samples { identical(sample.fate, dial.fate(sample.instant)) }
+  claim every instant in instants {
+    any sample in result.samples { sample.instant == instant }
+  }
+
+  asked = instants.map(instant => sample_at(dial, instant))
+  var samples = List<Sample>()
+  for at, sample in asked {
+    samples.push(sample)
+    next = asked[following(at, asked.size, is_loop) else continue]
+    if crossing(dial, sample, next) is some(edge) { samples.push(sample_at(dial, edge)) }
+  }
+
+  Curve { samples, is_loop }
+}
+
+pub fn Curve.marks(self) -> List<Mark> { @samples.filter_map(sample => sample.mark()) }
+
+// The straight cuts that make up the curve.
+pub fn Curve.segments(self) -> List<Segment> {
+  // A cut only joins neighbors that are both marked, so it never passes over a dark sample.
+  claim every cut in result {
+    any at in 0..@samples.size { @joins(at, cut) }
+  }
+
+  // And the curve breaks nowhere else.
+  claim every at in 0..@samples.size {
+    if @samples[at].fate is :marked(_) and @after(at)?.fate is some(:marked(_)) {
+      any cut in result { @joins(at, cut) }
+    }
+  }
+
+  var cuts = List<Segment>()
+  for at, sample in @samples {
+    from = sample.mark() else continue
+    next = following(at, @samples.size, @is_loop) else continue
+    to = @samples[next].mark() else continue
+    cuts.push(Segment { from, to })
+  }
+
+  cuts
+}
+
+spec fn Curve.after(self, at: Int) -> Sample? {
+  if @is_loop and at == @samples.size - 1 { @samples.first() } else { @samples.get(at + 1) }
+}
+
+spec fn Curve.joins(self, at: Int, cut: Segment) -> Bool {
+  is_sample_of(@samples.get(at), cut.from) and is_sample_of(@after(at), cut.to)
+}
+
+spec fn is_sample_of(sample: Sample?, mark: Mark) -> Bool {
+  identical(sample, some(Sample { instant: mark.instant, fate: :marked(mark.point) }))
+}
+
+fn sample_at(dial: Dial, instant: Instant) -> Sample {
+  Sample { instant, fate: dial.fate(instant) }
+}
+
+fn following(at: Size, count: Size, is_loop: Bool) -> Size? {
+  if at + 1 < count { at + 1 } else if is_loop { 0 } else { none }
+}
+
+// If just one of two samples is marked, this finds the marked moment that's nearest the edge. A
+// long shadow moves fast, so without it a curve would stop well short of the rim.
+fn crossing(dial: Dial, first: Sample, second: Sample) -> Instant? {
+  match (first.fate is :marked(_), second.fate is :marked(_)) {
+    (true, false) => last_marked(dial, first.instant, second.instant)
+    (false, true) => last_marked(dial, second.instant, first.instant)
+    else => none
+  }
+}
+
+fn last_marked(dial: Dial, marked: Instant, unmarked: Instant) -> Instant {
+  var inside = marked, outside = unmarked
+  for _ in 0..10 {
+    middle = inside.halfway_to(outside)
+    if dial.fate(middle) is :marked(_) { inside = middle } else { outside = middle }
+  }
+
+  inside
+}

@@ -1,0 +1,43 @@
+// A round, level plate with an upright pin, and what becomes of the shadow of the pin's tip.
+// North is at the top of the plate, and east is on the right.
+import ./instant { Instant }
+import ./point { Point, center }
+import ./sky { Latitude, Sun }
+import ./world { World }
+
+// The radius of the field, which is the part of the plate that takes marks.
+pub const field_radius = 380.0
+
+pub type Longitude = F64 where -180.0 <= it <= 180.0
+pub type PinHeight = Int where 40 <= it <= 200
+
+pub data Dial {
+  world: World,
+  latitude: Latitude,
+  // In degrees east of where the clock says noon at the first perihelion.
+  longitude: Longitude = 0.0,
+  pin_height: PinHeight = 100,
+}
+
+pub type Fate = marked(Point) | dark | off_plate
+
+// Shadows mostly fall toward the pole, so the pin stands on the other side of the center. At the
+// equator and the poles, they fall evenly round it.
+pub fn Dial.pin_foot(self) -> Point {
+  Point { x: 0.0, y: 90.0 * (2.0 * @latitude.to_radians()).sin() }
+}
+
+pub fn Dial.sun(self, instant: Instant) -> Sun { sky.sun_at(@world, @latitude, instant) }
+
+pub fn Dial.fate(self, instant: Instant) -> Fate {
+  claim (result is not :dark) == (@sun(instant).up > 0.0)
+  claim if result is :marked(point) { point.distance_to(center) <= field_radius }
+
+  sun = @sun(instant)
+  if not (sun.up > 0.0) { return :dark }
+
+  foot = @pin_foot()
+  reach = F64(@pin_height) / sun.up
+  tip = Point { x: foot.x - reach * sun.east, y: foot.y + reach * sun.north }
+  if tip.distance_to(center) <= field_radius { :marked(tip) } else { :off_plate }
+}

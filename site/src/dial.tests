@@ -1,0 +1,30 @@
+// With no tilt and a round orbit, the sun keeps to the equator and to the clock.
+const plain = World { half_days: 730, tilt: 0.0, stretch: 0.0, perihelion: 0.0 }
+
+fn fate_at(latitude: Latitude, hour: F64) -> Fate {
+  Dial { world: plain, latitude }.fate(Instant(0.0, hour / 24.0))
+}
+
+fn is_marked_at(fate: Fate, x: F64, y: F64) -> Bool {
+  fate is :marked(point) and point.distance_to(Point { x, y }) < 1e-6
+}
+
+test "a sun that's 45° up casts a shadow as long as the pin, on the far side" {
+  expect is_marked_at(fate_at(0.0, 9.0), -100.0, 0.0)
+  expect is_marked_at(fate_at(0.0, 15.0), 100.0, 0.0)
+  expect is_marked_at(fate_at(45.0, 12.0), 0.0, 90.0 - 100.0)
+  expect is_marked_at(fate_at(-45.0, 12.0), 0.0, -90.0 + 100.0)
+}
+
+test "dawn goes from dark, to off the plate, to marked" {
+  expect fate_at(0.0, 5.99) is :dark
+  expect fate_at(0.0, 6.01) is :off_plate
+
+  // The shadow reaches the field when the sun is atan(100 / 380) up, which is at 6.983 hours.
+  expect fate_at(0.0, 6.98) is :off_plate
+  expect fate_at(0.0, 6.99) is :marked(_)
+}
+
+test "a sun straight below leaves no mark, though its line through the tip meets the plate" {
+  expect fate_at(0.0, 0.0) is :dark
+}

@@ -1,0 +1,16 @@
+// A place in a drawing. As in SVG, x grows to the right and y grows downward.
+pub data Point { x: F64, y: F64 }
+
+pub const center = Point { x: 0.0, y: 0.0 }
+
+// The angle is in radians, clockwise from the top.
+pub fn Point.polar(radius: F64, angle: F64) -> Point {
+  Point { x: radius * angle.sin(), y: -radius * angle.cos() }
+}
+
+pub fn Point.distance_to(self, other: Point) -> F64 {
+  (across, down) = (@x - other.x, @y - other.y)
+  (across * across + down * down).sqrt()
+}
+
+expect Point { x: 1.0, y: 1.0 }.distance_to(Point { x: 4.0, y: 5.0 }) == 5.0
