@@ -41,3 +41,12 @@ pub fn Dial.fate(self, instant: Instant) -> Fate {
   tip = Point { x: foot.x - reach * sun.east, y: foot.y + reach * sun.north }
   if tip.distance_to(center) <= field_radius { :marked(tip) } else { :off_plate }
 }
+
+// Time at the dial is counted in days, from the midnight that begins the first one.
+pub fn Dial.instant_at(self, days: F64) -> Instant {
+  Instant((days - @days_at(0.0)) / @world.days_per_year(), days)
+}
+
+pub fn Dial.days_at(self, years: F64) -> F64 {
+  0.5 + @longitude / 360.0 + years * @world.days_per_year()
+}

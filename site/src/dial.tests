@@ -28,3 +28,11 @@ test "dawn goes from dark, to off the plate, to marked" {
 test "a sun straight below leaves no mark, though its line through the tip meets the plate" {
   expect fate_at(0.0, 0.0) is :dark
 }
+
+test "at the first perihelion it's noon on the prime meridian, and evening to the east of it" {
+  expect Dial { world: plain, latitude: 0.0 }.instant_at(0.5) == Instant(0.0, 0.5)
+
+  eastern = Dial { world: plain, latitude: 0.0, longitude: 90.0 }
+  expect eastern.instant_at(0.75) == Instant(0.0, 0.75)
+  expect eastern.instant_at(73.75) == Instant(0.2, 0.75)
+}

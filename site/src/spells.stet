@@ -10,7 +10,7 @@ import ./world { World }
 const steps = 1440
 const step = tau / F64(steps)
 
-// The times are in years. `start` is within the first, and `end` may run on into the second.
+// The times are in years since the first perihelion.
 pub data Spell { start: F64, end: F64 }
 
 pub fn Spell.length(self) -> F64 { @end - @start }
@@ -24,7 +24,7 @@ pub fn Spell.retreat(self, world: World) -> F64 {
   (eastward - spins_per_year(world) * tau * @length()).to_degrees()
 }
 
-// A year's spells, in the order that they start.
+// The spells that start in the first year, in order. The last may run on into the second.
 pub fn find(world: World) -> List<Spell> {
   // The search begins outside any spell, so that one which spans the new year stays whole.
   origin = List

@@ -1,0 +1,45 @@
+// Chooses the moments that each kind of curve samples. They're close enough together that the sun
+// has no time to set and rise again between two that are marked.
+import ./curve { Curve }
+import ./dial { Dial }
+import ./instant { Instant }
+import ./orbit
+import ./spells { Spell }
+import ./world { World }
+
+const steps_per_turn = 240
+const steps_per_spell = 96
+
+// One time of day, on every date.
+pub fn equal_time(dial: Dial, day_part: F64) -> Curve {
+  dates = spread(dial.world, 0.0, 1.0, steps_per_turn)
+  Curve(dial, dates.map(years => Instant(years, day_part)), is_loop: true)
+}
+
+// One date, at every time of day.
+pub fn equal_date(dial: Dial, years: F64) -> Curve {
+  instants = List.filled_by(steps_per_turn, i => Instant(years, F64(i) / F64(steps_per_turn)))
+  Curve(dial, instants, is_loop: true)
+}
+
+// The path that the shadow really takes, with the date and the clock both running, until it
+// repeats.
+pub fn whole_cycle(dial: Dial) -> Curve {
+  world = dial.world
+  turns = world.cycle_days() + world.cycle_years()
+  times = spread(world, 0.0, F64(world.cycle_years()), turns * steps_per_turn)
+  Curve(dial, times.map(years => dial.instant_at(dial.days_at(years))), is_loop: true)
+}
+
+// The path that it takes from the start of a spell to the end.
+pub fn during(dial: Dial, spell: Spell) -> Curve {
+  times = spread(dial.world, spell.start, spell.end, steps_per_spell) + [spell.end]
+  Curve(dial, times.map(years => dial.instant_at(dial.days_at(years))), is_loop: false)
+}
+
+// Times from `start` up to `end`, which is left out. They're closest where the planet is fastest.
+fn spread(world: World, start: F64, end: F64, count: Size) -> List<F64> {
+  first = orbit.eccentric_anomaly(world.stretch, start)
+  step = (orbit.eccentric_anomaly(world.stretch, end) - first) / F64(count)
+  List.filled_by(count, i => orbit.years_at_eccentric(world.stretch, first + F64(i) * step))
+}
