@@ -50,3 +50,8 @@ pub fn Dial.instant_at(self, days: F64) -> Instant {
 pub fn Dial.days_at(self, years: F64) -> F64 {
   0.5 + @longitude / 360.0 + years * @world.days_per_year()
 }
+
+// Whether the date is in the half of the year that leads from this place's winter to its summer.
+pub fn Dial.is_sun_climbing(self, years: F64) -> Bool {
+  (sky.solar_longitude(@world, years).cos() > 0.0) == (@latitude >= 0.0)
+}

@@ -3,7 +3,7 @@
 
 // The ticks in a whole year, and also in a whole day.
 pub const ticks = 8_640_000
-pub const months = 12
+pub const months_in_year = 12
 
 pub type Tick = Int where 0 <= it < ticks
 

@@ -13,4 +13,10 @@ pub fn Point.distance_to(self, other: Point) -> F64 {
   (across * across + down * down).sqrt()
 }
 
+pub fn Point.plus(self, other: Point) -> Point { Point { x: @x + other.x, y: @y + other.y } }
+
+// The angle at which `other` lies, as `polar` takes it.
+pub fn Point.bearing_to(self, other: Point) -> F64 { (other.x - @x).atan2(@y - other.y) }
+
+expect center.bearing_to(Point.polar(5.0, 2.0)).is_near(2.0, 1e-12)
 expect Point { x: 1.0, y: 1.0 }.distance_to(Point { x: 4.0, y: 5.0 }) == 5.0

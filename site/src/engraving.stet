@@ -1,0 +1,138 @@
+// Works out everything that's cut into a dial's plate.
+import ./curve { Curve, Sample }
+import ./dial { Dial }
+import ./instant { months_in_year }
+import ./labels { Disk, Numeral }
+import ./orbit
+import ./point { Point }
+import ./spells { Spell }
+import ./tally { Tally }
+import ./thinning { Candidate, Detail, Frame }
+import ./tracing
+
+// With more days than this in a cycle, the shadow's true path would fill the plate.
+const most_days_with_trail = 12
+
+// How many hours the planet's people divide their day into.
+pub type Hours = Int where 6 <= it <= 96
+
+pub data HourLine { key hour: Int, curve: Curve, numeral: Numeral, detail: Detail }
+
+// The first moment of a month. Its badge is left off if there's no room.
+pub data MonthLine { key month: Int, curve: Curve, badge: Point? }
+
+// One backward spell, as it's seen from this dial.
+pub data Reversal { spell: Spell, curve: Curve }
+
+// A spell has no ornament unless the plate sees some of it.
+pub fn Reversal.ornament(self) -> Point? {
+  claim (result is none) == every sample in @curve.samples { sample.fate is not :marked(_) }
+  claim if result is some(place) {
+    any sample in @curve.samples { identical(sample.fate, :marked(place)) }
+  }
+
+  marks = @curve.marks()
+  marks.get(marks.size / 2)?.point
+}
+
+pub data Engraving {
+  dial: Dial,
+  // Only the hours that ever reach the plate.
+  hours: List<HourLine>,
+  months: List<MonthLine>,
+  solstices: List<Curve>,
+  trail: Curve?,
+  reversals: List<Reversal>,
+  medallion: Disk?,
+  tally: Tally,
+}
+
+pub fn Engraving.new(dial: Dial, hours_in_day: Hours) -> Engraving {
+  hour_curves =
+    List.filled_by(hours_in_day, i => tracing.equal_time(dial, F64(i + 1) / F64(hours_in_day)))
+  hours = hour_lines(hour_curves, dial.pin_foot())
+  numerals = hours.filter(line => line.detail == :labeled).map(line => line.numeral)
+  months = month_lines(dial, numerals.map(numeral => numeral.frame()))
+  solstices = [90.0, 270.0].map(longitude => solstice(dial, longitude))
+  trail = if dial.world.cycle_days() <= most_days_with_trail {
+    some(tracing.whole_cycle(dial))
+  } else {
+    none
+  }
+
+  reversals = find_reversals(dial)
+
+  var samples = List<Sample>()
+  for curve in hour_curves { samples.extend(curve.samples) }
+  for line in months { samples.extend(line.curve.samples) }
+  for curve in solstices { samples.extend(curve.samples) }
+  for reversal in reversals { samples.extend(reversal.curve.samples) }
+  if trail is some(curve) { samples.extend(curve.samples) }
+
+  used =
+    samples.filter_map(sample => sample.mark()?.point) + numerals.map(numeral => numeral.middle)
+  medallion = labels.clearing(used + [dial.pin_foot()])
+  Engraving { dial, hours, months, solstices, trail, reversals, medallion, tally: Tally(samples) }
+}
+
+// `curves` has hour 1 first, and midnight last.
+fn hour_lines(curves: [Curve], foot: Point) -> List<HourLine> {
+  var lines = List<HourLine>(), candidates = List<Candidate>()
+  for hour in by_importance(curves.size) {
+    curve = curves[hour - 1]
+    points = curve.marks().map(mark => mark.point)
+    root = points.min_by(point => point.distance_to(foot)) else continue
+    tip = points.max_by(point => point.distance_to(foot)) else continue
+    numeral = Numeral(hour, foot, tip)
+    candidates.push(Candidate { root, tip, label: numeral.frame() })
+    lines.push(HourLine { hour, curve, numeral, detail: :labeled })
+  }
+
+  for at, detail in thinning.thin(candidates) { lines[at].detail = detail }
+
+  lines.sort_by(line => line.hour)
+  lines
+}
+
+// Noon and midnight come first, and then the hours that split the day most simply, so that what
+// survives thinning is evenly spaced.
+fn by_importance(count: Size) -> List<Int> {
+  List.filled_by(count, i => i + 1).sorted_by(hour => {
+    simplest = [2, 4, 12, 24, 48].first_where(parts => hour * parts % count == 0) else count
+    (simplest, (2 * hour - count).abs())
+  })
+}
+
+// Months of the year's two halves can share a line, so they wear their badges at opposite ends.
+fn month_lines(dial: Dial, take taken: List<Frame>) -> List<MonthLine> {
+  var lines = List<MonthLine>()
+  for month in 1..=months_in_year {
+    years = F64(month - 1) / F64(months_in_year)
+    curve = tracing.equal_date(dial, years)
+    marks = if dial.is_sun_climbing(years) { curve.marks() } else { curve.marks().reversed() }
+    badge = labels.badge_place(marks, taken)
+    if badge is some(place) { taken.push(labels.badge_frame(place)) }
+    lines.push(MonthLine { month, curve, badge })
+  }
+
+  lines
+}
+
+fn solstice(dial: Dial, solar_longitude: F64) -> Curve {
+  anomaly = (solar_longitude - dial.world.perihelion).to_radians()
+  tracing.equal_date(dial, orbit.years_at_true(dial.world.stretch, anomaly))
+}
+
+// In a cycle of two years each spell comes twice, at opposite times of day.
+fn find_reversals(dial: Dial) -> List<Reversal> {
+  yearly = spells.find(dial.world)
+  var reversals = List<Reversal>()
+  for year in 0..dial.world.cycle_years() {
+    for first in yearly {
+      spell = Spell { start: first.start + F64(year), end: first.end + F64(year) }
+      reversals.push(Reversal { spell, curve: tracing.during(dial, spell) })
+    }
+  }
+
+  reversals
+}

@@ -1,0 +1,43 @@
+import ./world { World, earth, mercury }
+
+const plain = World { half_days: 730, tilt: 0.0, stretch: 0.0, perihelion: 0.0 }
+
+expect by_importance(12) == [6, 12, 3, 9, 5, 7, 4, 8, 2, 10, 1, 11]
+
+test "the tally for a plain world's equator matches one worked out by hand" {
+  engraving = Engraving(Dial { world: plain, latitude: 0.0 }, 6)
+
+  // Of 6 hours, 3 are marked and 3 are dark, on each of 240 dates. The solstices fall on two of the
+  // 12 months. Each month has 234 more times, of which 98 are within 75.26° of noon, and 2 where it
+  // crosses the rim. Sunrise and sunset themselves may round either way.
+  expect engraving.hours.map(line => line.hour) == [2, 3, 4]
+  expect engraving.tally.total() == 6 * 240 + 12 * (234 + 2)
+  expect engraving.tally.marked == 3 * 240 + 12 * (98 + 2)
+  expect 12 * 18 <= engraving.tally.off_plate <= 12 * 20
+}
+
+test "Mercury's spell is ornamented at noon, but not at midnight or on the horizon" {
+  at_noon = Engraving(Dial { world: mercury, latitude: 45.0 }, 24).reversals
+  expect at_noon.size == 2
+  [place] = at_noon.filter_map(reversal => reversal.ornament()) else panic("one should be seen")
+  expect place.distance_to(Point { x: 0.0, y: -10.0 }) < 0.01
+
+  at_dusk = Engraving(Dial { world: mercury, latitude: 45.0, longitude: 90.0 }, 24).reversals
+  expect at_dusk.size == 2 and at_dusk.all(reversal => reversal.ornament() is none)
+}
+
+test "a short pin and many hours lose labels, and then lines" {
+  count = each(12, 48, 96)
+  hours = Engraving(Dial { world: earth, latitude: 42.0, pin_height: 60 }, count).hours
+  expect hours.any(line => line.detail == :line_only) == (count > 12)
+  expect hours.any(line => line.detail == :left_out) == (count == 96)
+  expect hours.any(line => line.hour == count / 2 and line.detail == :labeled)
+}
+
+test "on any dial, no numeral or badge is on top of another" (dial: Dial, hours: Hours) {
+  set_time_limit(120s)
+  engraving = Engraving(dial, hours)
+  frames = engraving.hours.filter(line => line.detail == :labeled).map(line => line.numeral.frame())
+    + engraving.months.filter_map(line => line.badge).map(labels.badge_frame)
+  for at, frame in frames { expect not frames[..at].any(other => frame.overlaps(other)) }
+}
