@@ -1,6 +1,7 @@
 // A round, level plate with an upright pin, and what becomes of the shadow of the pin's tip.
 // North is at the top of the plate, and east is on the right.
 import ./instant { Instant }
+import ./orbit
 import ./point { Point, center }
 import ./sky { Latitude, Sun }
 import ./world { World }
@@ -54,4 +55,18 @@ pub fn Dial.days_at(self, years: F64) -> F64 {
 // Whether the date is in the half of the year that leads from this place's winter to its summer.
 pub fn Dial.is_sun_climbing(self, years: F64) -> Bool {
   (sky.solar_longitude(@world, years).cos() > 0.0) == (@latitude >= 0.0)
+}
+
+// The dates of this place's solstices. The equator goes by the north's seasons.
+pub fn Dial.midwinter(self) -> F64 {
+  @date_of(if @latitude >= 0.0 { 270.0 } else { 90.0 })
+}
+
+pub fn Dial.midsummer(self) -> F64 {
+  @date_of(if @latitude >= 0.0 { 90.0 } else { 270.0 })
+}
+
+fn Dial.date_of(self, solar_longitude: F64) -> F64 {
+  anomaly = (solar_longitude - @world.perihelion).to_radians()
+  orbit.years_at_true(@world.stretch, anomaly).floor_mod(1.0)
 }

@@ -3,7 +3,6 @@ import ./curve { Curve, Sample }
 import ./dial { Dial }
 import ./instant { months_in_year }
 import ./labels { Disk, Numeral }
-import ./orbit
 import ./point { Point }
 import ./spells { Spell }
 import ./tally { Tally }
@@ -43,17 +42,17 @@ pub data Engraving {
   solstices: List<Curve>,
   trail: Curve?,
   reversals: List<Reversal>,
-  medallion: Disk?,
+  medallions: List<Disk>,
   tally: Tally,
 }
 
 pub fn Engraving.new(dial: Dial, hours_in_day: Hours) -> Engraving {
   hour_curves =
     List.filled_by(hours_in_day, i => tracing.equal_time(dial, F64(i + 1) / F64(hours_in_day)))
-  hours = hour_lines(hour_curves, dial.pin_foot())
+  hours = hour_lines(dial, hour_curves)
   numerals = hours.filter(line => line.detail == :labeled).map(line => line.numeral)
   months = month_lines(dial, numerals.map(numeral => numeral.frame()))
-  solstices = [90.0, 270.0].map(longitude => solstice(dial, longitude))
+  solstices = [dial.midwinter(), dial.midsummer()].map(years => tracing.equal_date(dial, years))
   trail = if dial.world.cycle_days() <= most_days_with_trail {
     some(tracing.whole_cycle(dial))
   } else {
@@ -71,20 +70,25 @@ pub fn Engraving.new(dial: Dial, hours_in_day: Hours) -> Engraving {
 
   used =
     samples.filter_map(sample => sample.mark()?.point) + numerals.map(numeral => numeral.middle)
-  medallion = labels.clearing(used + [dial.pin_foot()])
-  Engraving { dial, hours, months, solstices, trail, reversals, medallion, tally: Tally(samples) }
+  medallions = labels.clearings(used + [dial.pin_foot()])
+  Engraving { dial, hours, months, solstices, trail, reversals, medallions, tally: Tally(samples) }
 }
 
 // `curves` has hour 1 first, and midnight last.
-fn hour_lines(curves: [Curve], foot: Point) -> List<HourLine> {
+fn hour_lines(dial: Dial, curves: [Curve]) -> List<HourLine> {
+  (foot, midwinter) = (dial.pin_foot(), dial.midwinter())
   var lines = List<HourLine>(), candidates = List<Candidate>()
   for hour in by_importance(curves.size) {
     curve = curves[hour - 1]
-    points = curve.marks().map(mark => mark.point)
-    root = points.min_by(point => point.distance_to(foot)) else continue
-    tip = points.max_by(point => point.distance_to(foot)) else continue
-    numeral = Numeral(hour, foot, tip)
-    candidates.push(Candidate { root, tip, label: numeral.frame() })
+    marks = curve.marks()
+    root = marks.min_by(mark => mark.point.distance_to(foot)) else continue
+    tip = marks.max_by(mark => mark.point.distance_to(foot)) else continue
+
+    // Labeling each line at its first mark after midwinter keeps the numerals in order.
+    anchor =
+      marks.min_by(mark => (mark.instant.year_part() - midwinter).floor_mod(1.0)) else continue
+    numeral = Numeral(hour, dial, anchor.point)
+    candidates.push(Candidate { root: root.point, tip: tip.point, label: numeral.frame() })
     lines.push(HourLine { hour, curve, numeral, detail: :labeled })
   }
 
@@ -116,11 +120,6 @@ fn month_lines(dial: Dial, take taken: List<Frame>) -> List<MonthLine> {
   }
 
   lines
-}
-
-fn solstice(dial: Dial, solar_longitude: F64) -> Curve {
-  anomaly = (solar_longitude - dial.world.perihelion).to_radians()
-  tracing.equal_date(dial, orbit.years_at_true(dial.world.stretch, anomaly))
 }
 
 // In a cycle of two years each spell comes twice, at opposite times of day.

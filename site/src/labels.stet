@@ -1,7 +1,7 @@
-// Finds places on the plate for the hours' numerals, the months' badges and the medallion.
+// Finds places on the plate for the hours' numerals, the months' badges and the medallions.
 import math { pi, tau }
 import ./curve { Mark }
-import ./dial { field_radius }
+import ./dial { Dial, field_radius }
 import ./point { Point, center }
 import ./thinning { Frame }
 
@@ -13,19 +13,30 @@ pub const badge_radius = 9.0
 // `turn` is in radians, clockwise.
 pub data Numeral { text: Text, middle: Point, turn: F64 }
 
-// A numeral stands just past its line's tip, or in the ring if the line reaches that far.
-pub fn Numeral.new(hour: Int, foot: Point, tip: Point) -> Numeral {
-  is_in_ring = tip.distance_to(center) > field_radius - 34.0
-  bearing = if is_in_ring { center.bearing_to(tip) } else { foot.bearing_to(tip) }
+// A numeral stands beside `anchor`, a mark on its line. That's either at the rim, and then the
+// numeral goes in the ring, or on the curve for midwinter, beyond which the plate is bare.
+pub fn Numeral.new(hour: Int, dial: Dial, anchor: Point) -> Numeral {
+  is_in_ring = anchor.distance_to(center) > field_radius - 24.0
+  bearing = if is_in_ring { center.bearing_to(anchor) } else { winterward(dial, anchor) }
   Numeral {
     text: roman(hour),
     middle: if is_in_ring {
       Point.polar(ring_radius, bearing)
     } else {
-      tip.plus(Point.polar(18.0, bearing))
+      anchor.plus(Point.polar(15.0, bearing))
     },
     turn: if bearing.abs() > 0.6 * pi { bearing + pi } else { bearing },
   }
+}
+
+// The bearing that's square to the date's curve at this place, on the side that's nearer winter.
+// It's the gradient of the sine of the sun's declination, as a function of the shadow's place.
+fn winterward(dial: Dial, place: Point) -> F64 {
+  (x, y, height) = (place.x, place.y - dial.pin_foot().y, F64(dial.pin_height))
+  slope = dial.latitude.to_radians()
+  bend = (y * slope.cos() + height * slope.sin()) / (x * x + y * y + height * height)
+  northward = Point { x: -bend * x, y: slope.cos() - bend * y }
+  if dial.latitude >= 0.0 { northward.bearing_to(center) } else { center.bearing_to(northward) }
 }
 
 pub fn Numeral.frame(self) -> Frame {
@@ -66,18 +77,26 @@ pub fn badge_place(marks: [Mark], taken: [Frame]) -> Point? {
 
 pub data Disk { middle: Point, radius: F64 }
 
-// The roomiest of a few places that are clear of all the points, if any is worth decorating.
-// Places off the north-south line have to be clearly better to be chosen.
-pub fn clearing(points: [Point]) -> Disk? {
+// Room for up to two medallions, clear of all the points and of each other. The best is first, and
+// a place off the north-south line has to be clearly roomier to be chosen.
+pub fn clearings(points: [Point]) -> List<Disk> {
+  disks = empty_disks(points).sorted_by(disk => disk.middle.x.abs() / 8.0 - disk.radius)
+  best = disks.first() else return []
+  second = disks.first_where(disk => disk.middle.distance_to(best.middle) > field_radius)
+    else return [best]
+  [best, second]
+}
+
+fn empty_disks(points: [Point]) -> List<Disk> {
   var disks = List<Disk>()
-  for distance in [0.0, 210.0, 240.0, 270.0, 300.0] {
-    for eighth in [4, 0, 3, 5, 1, 7, 2, 6] {
+  for distance in [240.0, 260.0, 280.0, 300.0, 320.0] {
+    for eighth in [4, 0, 3, 5, 1, 7] {
       middle = Point.polar(distance, tau * F64(eighth) / 8.0)
-      var room = min(field_radius - distance, 130.0)
+      var room = field_radius - distance
       for point in points { room = min(room, point.distance_to(middle)) }
       if room >= 55.0 { disks.push(Disk { middle, radius: room - 16.0 }) }
     }
   }
 
-  disks.min_by(disk => disk.middle.x.abs() / 8.0 - disk.radius)
+  disks
 }

@@ -1,9 +1,16 @@
+import ./world { earth }
+
 expect [4, 9, 18, 24, 49, 96].map(roman) == ["IV", "IX", "XVIII", "XXIV", "XLIX", "XCVI"]
 
 test "a numeral is just past a short line, and in the ring for a long one" {
-  foot = Point { x: 0.0, y: 90.0 }
-  expect Numeral(12, foot, Point { x: 0.0, y: -100.0 }).middle == Point { x: 0.0, y: -118.0 }
-  in_ring = Numeral(18, foot, Point { x: 380.0, y: 0.0 })
+  dial = Dial { world: earth, latitude: 45.0 }
+  expect Numeral(12, dial, Point { x: 0.0, y: -100.0 }).middle
+      .distance_to(Point { x: 0.0, y: -115.0 })
+    < 1e-9
+  southern = Dial { ..dial, latitude: -45.0 }
+  expect Numeral(12, southern, Point { x: 0.0, y: 100.0 }).middle.y.is_near(115.0, 1e-9)
+
+  in_ring = Numeral(18, dial, Point { x: 380.0, y: 0.0 })
   expect in_ring.middle.distance_to(Point { x: 401.0, y: 0.0 }) < 1e-9
 
   // There it lies on its side, so its frame is tall.
@@ -14,9 +21,10 @@ test "a numeral is just past a short line, and in the ring for a long one" {
 
 test "a clearing covers none of the points, and stays in the field" (places: [(i8, i8)]) {
   points = places.map(((x, y)) => Point { x: F64(x) * 3.0, y: F64(y) * 3.0 })
-  disk = clearing(points) else return
-  expect points.all(point => point.distance_to(disk.middle) > disk.radius)
-  expect disk.middle.distance_to(center) + disk.radius < 380.0
+  for disk in clearings(points) {
+    expect points.all(point => point.distance_to(disk.middle) > disk.radius)
+    expect disk.middle.distance_to(center) + disk.radius < 380.0
+  }
 }
 
-expect clearing([center]) is not none
+expect clearings([center]).size == 2

@@ -31,4 +31,4 @@ pub fn World.cycle_days(self) -> Int {
 
 pub const earth = World { half_days: 730, tilt: 23.4, stretch: 0.017, perihelion: 283.0 }
 pub const mars = World { half_days: 1338, tilt: 25.2, stretch: 0.093, perihelion: 251.0 }
-pub const mercury = World { half_days: 1, tilt: 0.0, stretch: 0.206, perihelion: 0.0 }
+pub const mercury = World { half_days: 1, tilt: 0.0, stretch: 0.206, perihelion: 270.0 }

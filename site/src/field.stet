@@ -1,0 +1,110 @@
+// Draws what the shadow has marked.
+import ./curve { Curve }
+import ./dial { Dial }
+import ./engraving { Engraving, HourLine, Reversal }
+import ./inks
+import ./labels { Numeral, badge_radius }
+import ./ornaments { Serpent }
+import ./paths
+import ./point { Point }
+
+pub view Field(engraving: Engraving) {
+  <g fill="none" stroke-linecap="round" stroke-linejoin="round">
+    for line in engraving.months {
+      <path
+        class="month month-{line.month}"
+        d={path_of(line.curve)}
+        stroke={inks.blue}
+        stroke-width="0.9"
+      />
+    }
+    for at, curve in engraving.solstices key at {
+      <path class="solstice" d={path_of(curve)} stroke={inks.blue} stroke-width="2.6"/>
+    }
+    for line in engraving.hours if line.detail != :left_out {
+      <Hour line={line} dial={engraving.dial}/>
+    }
+    if engraving.trail is some(curve) {
+      <path
+        class="trail"
+        d={path_of(curve)}
+        stroke={inks.green}
+        stroke-width="4.4"
+        stroke-dasharray="0 8"
+      />
+    }
+  </g>
+  for line in engraving.months {
+    if line.badge is some(place) { <Badge month={line.month} place={place}/> }
+  }
+  for at, reversal in engraving.reversals key at { <Backward reversal={reversal}/> }
+  for line in engraving.hours if line.detail == :labeled { <HourNumeral numeral={line.numeral}/> }
+}
+
+fn path_of(curve: Curve) -> Text { paths.of_cuts(curve.segments()) }
+
+// The shadow meets an hour's loop twice a day, so each half of the year has its own ink.
+view Hour(line: HourLine, dial: Dial) {
+  cuts = line.curve.segments()
+  climbing = cuts.filter(cut => dial.is_sun_climbing(cut.from.instant.year_part()))
+  sinking = cuts.filter(cut => not dial.is_sun_climbing(cut.from.instant.year_part()))
+
+  <g class="hour hour-{line.hour}" stroke-width={if line.detail == :labeled { 1.5 } else { 0.7 }}>
+    <path class="sinking" d={paths.of_cuts(sinking)} stroke={inks.pale_ink}/>
+    <path class="climbing" d={paths.of_cuts(climbing)} stroke={inks.ink}/>
+  </g>
+}
+
+view HourNumeral(numeral: Numeral) {
+  <text
+    class="numeral"
+    transform="translate({numeral.middle.x} {numeral.middle.y}) rotate({numeral.turn.to_degrees()})"
+    y="7"
+    font-size="20"
+    font-weight="bold"
+    fill={inks.ink}
+    stroke={inks.ivory}
+    stroke-width="4"
+    stroke-linejoin="round"
+    paint-order="stroke"
+  >
+    {numeral.text}
+  </text>
+}
+
+view Badge(month: Int, place: Point) {
+  <g class="month-badge" transform="translate({place.x} {place.y})">
+    <circle r={badge_radius} fill={inks.blue}/>
+    <text y="4" font-size="12" fill={inks.ivory}>{month}</text>
+  </g>
+}
+
+// The stretch that the shadow covers backward, with a star wherever it's seen to turn round.
+view Backward(reversal: Reversal) {
+  place = reversal.ornament() else return
+  samples = reversal.curve.samples
+
+  <path
+    class="backward"
+    d={path_of(reversal.curve)}
+    fill="none"
+    stroke={inks.red}
+    stroke-width="5.5"
+    stroke-linecap="round"
+  />
+  <g class="serpent" transform="translate({place.x.to_fixed(1)} {place.y.to_fixed(1)})">
+    <Serpent/>
+  </g>
+  for at in [0, samples.size - 1] {
+    if samples[at].fate is :marked(turn) {
+      <path
+        class="standstill"
+        transform="translate({turn.x} {turn.y})"
+        d={ornaments.star(8, 10.0, 4.0)}
+        fill={inks.gold}
+        stroke={inks.red}
+        stroke-width="1.2"
+      />
+    }
+  }
+}
