@@ -1,13 +1,19 @@
-import ./dial { Dial }
-import ./engraving { Engraving }
+import site
+import ./controls { Presets, Settings }
 import ./plate { Plate }
-import ./world { earth }
+import ./workshop
+
+const config = site.Config { base: "./" }
 
 view Page() {
-  <main>
-    <Plate
-      engraving={Engraving(Dial { world: earth, latitude: 42.0 }, 24)}
-      motto="SINE SOLE SILEO"
-    />
+  <main class="dark">
+    <header>
+      <h1>"Sundials " <span>"for Other Worlds"</span></h1>
+      <Presets/>
+    </header>
+    <div class="stage">
+      <Plate engraving={workshop.engraved} motto="SINE SOLE SILEO"/>
+    </div>
+    <div class="settings"><Settings/></div>
   </main>
 }

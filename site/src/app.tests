@@ -4,6 +4,53 @@ with test_tabs
 
 test "Earth's plate has the daylight hours, and no serpent" {
   tab = open_tab("/")
+  expect tab.count(css(".plate .serpent")) == 1
+  tab.click("Earth")
   expect tab.texts(css(".numeral")).join(" ") == "VII VIII IX X XI XII XIII XIV XV XVI XVII"
-  expect tab.count(css(".month")) == 12 and tab.count(css(".serpent")) == 0
+  expect tab.count(css(".month")) == 12 and tab.count(css(".plate .serpent")) == 0
+  expect tab.texts(css(".presets [aria-pressed=true]")) == ["Earth"]
+}
+
+test "every slider changes its own setting, and a reload keeps them all" {
+  tab = open_tab("/")
+  tab.type("Day length", "18")
+  tab.type("Axial tilt", "41.5")
+  tab.type("Orbit stretch", "0.25")
+  tab.type("Nearest the sun", "100")
+  tab.type("Latitude", "-33.5")
+  tab.type("Longitude", "-20")
+  tab.type("Pin height", "75")
+  tab.type("Hours in a day", "10")
+  if each(false, true) { tab.reload() }
+  expect tab.texts(css(".settings .reading")) == [
+    "2½ days a year",
+    "41.5°",
+    "0.25",
+    "100°, in winter",
+    "33.5° S",
+    "20° W",
+    "75 mm on a 1 m plate",
+    "10",
+  ]
+  expect tab.texts(css(".inscription"))
+    == ["LATITUDE 33.5° S · TILT 41.5° · STRETCH 0.25 · 2½ DAYS A YEAR"]
+  expect tab.count(css(".presets [aria-pressed=true]")) == 0
+}
+
+test "Back undoes a change" {
+  tab = open_tab("/")
+  tab.click("Mars")
+  tab.type("Axial tilt", "60")
+  tab.click("Invent one")
+  tab.back()
+  expect tab.value("Axial tilt") == "60"
+  tab.back()
+  expect tab.value("Axial tilt") == "25.2"
+}
+
+test "a mangled link opens the nearest dial that makes sense" {
+  tab = open_tab("/?days=0&tilt=1e300&stretch=NaN&latitude=north&hours=7.4&pin=-5")
+  expect tab.texts(css(".inscription"))
+    == ["LATITUDE 28° N · TILT 85° · STRETCH 0.5 · 2 YEARS A DAY"]
+  expect tab.value("Hours in a day") == "8" and tab.value("Pin height") == "40"
 }

@@ -1,4 +1,5 @@
 // Puts the dial's numbers into words.
+import ./design { Design, Setting }
 import ./dial { Dial }
 import ./world { World }
 
@@ -10,6 +11,29 @@ pub fn inscription(dial: Dial) -> Text {
     "STRETCH {brief(world.stretch, 3)}",
     day_length(world).upper_ascii(),
   ].join(" · ")
+}
+
+pub fn reading(design: Design, setting: Setting) -> Text {
+  dial = design.dial
+  match setting {
+    :days => day_length(dial.world)
+    :tilt => degrees(dial.world.tilt)
+    :stretch => brief(dial.world.stretch, 3)
+    :perihelion => "{degrees(dial.world.perihelion)}{perihelion_season(dial)}"
+    :latitude => latitude(dial.latitude)
+    :longitude => longitude(dial.longitude)
+    :pin => "{dial.pin_height} mm on a 1 m plate"
+    :hours => "{design.hours}"
+  }
+}
+
+// Here a season is centered on its solstice or equinox. An upright planet has none.
+fn perihelion_season(dial: Dial) -> Text {
+  if dial.world.tilt == 0.0 { return "" }
+
+  quarter = (dial.world.perihelion / 90.0).round().to_int_clamped()
+    + (if dial.latitude < 0.0 { 2 } else { 0 })
+  ", in {["spring", "summer", "autumn", "winter"][quarter % 4]}"
 }
 
 pub fn day_length(world: World) -> Text {

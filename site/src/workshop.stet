@@ -1,0 +1,36 @@
+// The design that's being worked on. It's kept in the page's address and nowhere else, so a link
+// shares it, a reload keeps it, and Back undoes a change.
+import router
+import ./design { Design, Setting }
+import ./engraving { Engraving }
+import ./presets { Preset }
+
+pub live current = read_address()
+pub live dial = @current.dial
+pub live hours = @current.hours
+pub live engraved = Engraving(@dial, @hours)
+pub live preset = Preset.all.first_where(choice => choice.design().dial == @dial)
+
+pub fn adjust(setting: Setting, value: F64) {
+  var changed = copy @current
+  changed.set(setting, value)
+  router.step(address_of(changed), name: setting.name)
+}
+
+pub fn start_from(chosen: Design) { router.step(address_of(chosen)) }
+
+// Whatever is missing or unreadable is as it is on the first preset.
+fn read_address() -> Design {
+  var found = Preset.ouroboros.design()
+  for setting in Setting.all {
+    if router.query(setting.name)?.to_float() is some(value) { found.set(setting, value) }
+  }
+
+  found
+}
+
+fn address_of(chosen: Design) -> Href {
+  (place, world) = (chosen.dial, chosen.dial.world)
+  planet: Href = "?days={world.days_per_year()}&tilt={world.tilt}&stretch={world.stretch}&perihelion={world.perihelion}"
+  "{planet}&latitude={place.latitude}&longitude={place.longitude}&pin={place.pin_height}&hours={chosen.hours}"
+}
