@@ -62,7 +62,16 @@ button[aria-pressed="true"], button.primary { color: #20160a; background: var(--
 .reading { text-align: end; font-variant-numeric: tabular-nums; color: var(--gold) }
 .slider input { grid-column: 1 / -1; width: 100%; height: 20px; min-height: 0; margin: 0; accent-color: var(--gold) }
 
+.stage .zoomable-frame { background: none }
+.dial { position: relative; width: 100% }
 .plate { display: block; width: 100% }
+.shadow-layer { position: absolute; inset: 0; width: 100%; will-change: opacity }
+.streak { fill: #1a1430; opacity: 0.55 }
+.tip { fill: #1a1430; stroke: #fff; stroke-width: 1.5 }
+.striking { fill: none; stroke: #f08a00; stroke-opacity: 0.5; stroke-width: 6; stroke-linejoin: round }
+
+.time-bar { display: flex; flex-wrap: wrap; gap: 10px 28px; margin-top: 16px }
+.time-bar > div { display: grid; flex: 1 1 240px; grid-template-columns: auto 1fr; gap: 10px; align-items: center }
 
 @media (max-width: 1150px) {
   main { grid-template: "header stage" auto "settings stage" auto "almanac stage" 1fr / 300px minmax(0, 1fr) }

@@ -1,6 +1,10 @@
 import site
+import extra/zoomable { Zoomable }
+import widgets/tooltips
 import ./controls { Presets, Settings }
 import ./plate { Plate }
+import ./shadow { Shadow }
+import ./time_bar { TimeBar }
 import ./workshop
 
 const config = site.Config { base: "./" }
@@ -12,8 +16,15 @@ view Page() {
       <Presets/>
     </header>
     <div class="stage">
-      <Plate engraving={workshop.engraved} motto="SINE SOLE SILEO"/>
+      <Zoomable label="The sundial">
+        <div class="dial">
+          <Plate engraving={workshop.engraved} motto="SINE SOLE SILEO"/>
+          <Shadow/>
+        </div>
+      </Zoomable>
+      <TimeBar/>
     </div>
     <div class="settings"><Settings/></div>
+    <tooltips.Tooltips/>
   </main>
 }

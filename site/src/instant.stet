@@ -18,6 +18,8 @@ pub fn Instant.new(years: F64, days: F64) -> Instant {
 pub fn Instant.year_part(self) -> F64 { F64(@date) / F64(ticks) }
 pub fn Instant.day_part(self) -> F64 { F64(@clock) / F64(ticks) }
 
+pub fn Instant.month(self) -> Int { 1 + @date * months_in_year / ticks }
+
 // Goes the short way round, which may be through midnight or the new year.
 pub fn Instant.halfway_to(self, other: Instant) -> Instant {
   Instant { date: halfway(@date, other.date), clock: halfway(@clock, other.clock) }

@@ -44,6 +44,8 @@ pub fn day_length(world: World) -> Text {
   }
 }
 
+pub fn clock(minute: Int) -> Text { "{(minute / 60).zero_pad(2)}:{(minute % 60).zero_pad(2)}" }
+
 pub fn latitude(angle: F64) -> Text { either_side(angle, "N", "S") }
 pub fn longitude(angle: F64) -> Text { either_side(angle, "E", "W") }
 pub fn degrees(angle: F64) -> Text { "{brief(angle, 1)}°" }

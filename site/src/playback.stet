@@ -1,0 +1,75 @@
+// The moment that the page is showing, and how it moves on.
+import ./workshop
+
+// By `hours` time runs as it really does. By `days` it leaps to the same time on each next day.
+pub type Pace = paused | hours | days
+
+pub var pace = if Window.matches_media("(prefers-reduced-motion: reduce)") {
+  Pace.paused
+} else {
+  :hours
+}
+
+var whole_days = 0
+pub var day_part = 0.25
+
+pub live day = @whole_days % workshop.dial.world.cycle_days()
+pub live minute = minute_of(@day_part, workshop.hours)
+pub live now = workshop.dial.instant_at(F64(@day) + @day_part)
+pub live sun = workshop.dial.sun(@now)
+pub live fate = workshop.dial.fate(@now)
+
+pub fn toggle(chosen: Pace) {
+  @pace = if @pace == chosen { :paused } else { chosen }
+}
+
+pub fn go_to_day(chosen: Int) {
+  @pace = :paused
+  @whole_days = chosen
+}
+
+pub fn go_to_minute(chosen: Int) {
+  @pace = :paused
+  @day_part = F64(chosen) / F64(60 * workshop.hours)
+}
+
+pub fn play_from(days: F64) {
+  @pace = :hours
+  move_to(days)
+}
+
+fn move_to(days: F64) {
+  @whole_days = days.floor().to_int_clamped().floor_mod(workshop.dial.world.cycle_days())
+  @day_part = days - days.floor()
+}
+
+fn minute_of(part: F64, hours: Int) -> Int {
+  (part * F64(60 * hours)).round().to_int_clamped(0, 60 * hours - 1)
+}
+
+task run_hours {
+  run while @pace == :hours
+
+  var last_frame = await Window.next_frame()
+  loop {
+    frame = await Window.next_frame()
+
+    // A hidden tab gets no frames, so the gap is limited.
+    seconds = min(frame - last_frame, 100.0) / 1000.0
+    last_frame = frame
+
+    // More happens in a slow world's day, so it gets longer. Nights are hurried through.
+    seconds_per_day = 24.0 + 24.0 / workshop.dial.world.days_per_year()
+    haste = if @fate is :dark { 6.0 } else { 1.0 }
+    move_to(F64(@day) + @day_part + haste * seconds / seconds_per_day)
+  }
+}
+
+task run_days {
+  run while @pace == :days
+
+  loop {
+    await sleep((12s / workshop.dial.world.cycle_days()).clamp(16ms, 1s))
+    @whole_days = @day + 1
+  }
+}
