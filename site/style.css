@@ -26,9 +26,11 @@ main {
 
 main > header { grid-area: header }
 .settings { grid-area: settings }
+.almanac { grid-area: almanac }
 
 .stage {
   grid-area: stage;
+  container-type: inline-size;
   position: sticky;
   top: 20px;
   place-self: start center;
@@ -36,7 +38,7 @@ main > header { grid-area: header }
 }
 
 h1 { font-size: 36px; font-weight: 400; line-height: 1; color: var(--gold) }
-h1 span { font-size: 20px; font-style: italic; white-space: nowrap }
+h1 span { font-size: 20px; font-style: italic; letter-spacing: 0; white-space: nowrap }
 
 h2 {
   padding-bottom: 4px;
@@ -50,7 +52,7 @@ h2 {
 
 section { display: grid; gap: 8px; align-content: start; margin-bottom: 18px }
 
-button { color: var(--text); background: #151d3a; border-color: var(--line) }
+button { color: var(--text); background: #1c2749; border: 1px solid #39466f }
 button:hover { border-color: var(--gold) }
 button[aria-pressed="true"], button.primary { color: #20160a; background: var(--gold) }
 
@@ -63,7 +65,7 @@ button[aria-pressed="true"], button.primary { color: #20160a; background: var(--
 .slider input { grid-column: 1 / -1; width: 100%; height: 20px; min-height: 0; margin: 0; accent-color: var(--gold) }
 
 .stage .zoomable-frame { background: none }
-.dial { position: relative; width: 100% }
+.dial { position: relative; width: 100cqw }
 .plate { display: block; width: 100% }
 .shadow-layer { position: absolute; inset: 0; width: 100%; will-change: opacity }
 .streak { fill: #1a1430; opacity: 0.55 }
@@ -72,6 +74,19 @@ button[aria-pressed="true"], button.primary { color: #20160a; background: var(--
 
 .time-bar { display: flex; flex-wrap: wrap; gap: 10px 28px; margin-top: 16px }
 .time-bar > div { display: grid; flex: 1 1 240px; grid-template-columns: auto 1fr; gap: 10px; align-items: center }
+
+.faint { color: var(--faint) }
+
+.orrery { display: grid; grid-template-columns: 110px 1fr; gap: 14px; align-items: center }
+.orrery strong { display: block; color: var(--backward) }
+.track { fill: none; stroke: #5b6999; stroke-width: 2 }
+.backward-arc { fill: none; stroke: var(--backward); stroke-width: 6; stroke-linecap: round }
+.planet { fill: #6cc7e8; stroke: #0a0f20; stroke-width: 2 }
+
+.spell { display: flex; gap: 8px; align-items: center }
+.spell p { flex: 1 }
+.spell small { display: block; line-height: 1.35 }
+.spell.seen .when { color: var(--backward) }
 
 @media (max-width: 1150px) {
   main { grid-template: "header stage" auto "settings stage" auto "almanac stage" 1fr / 300px minmax(0, 1fr) }

@@ -34,6 +34,16 @@ pub fn Reversal.ornament(self) -> Point? {
   marks.get(marks.size / 2)?.point
 }
 
+// The longitude where the sun is highest in the middle of the spell, if a dial there would mark it.
+pub fn Reversal.viewpoint(self, dial: Dial) -> F64? {
+  on_equator = Dial { ..dial, latitude: 0.0, longitude: 0.0 }
+  sun = on_equator.sun(on_equator.instant_at(on_equator.days_at(@spell.middle())))
+  longitude = F64(sun.east.atan2(sun.up).to_degrees().round().to_int_clamped(-180, 180))
+  if tracing.during(Dial { ..dial, longitude }, @spell).marks().is_empty() { return none }
+
+  longitude
+}
+
 pub data Engraving {
   dial: Dial,
   // Only the hours that ever reach the plate.
@@ -133,5 +143,8 @@ fn find_reversals(dial: Dial) -> List<Reversal> {
     }
   }
 
+  reversals.sort_by(
+    reversal => dial.days_at(reversal.spell.start).floor_mod(F64(dial.world.cycle_days()))
+  )
   reversals
 }

@@ -11,10 +11,10 @@ pub var pace = if Window.matches_media("(prefers-reduced-motion: reduce)") {
 }
 
 var whole_days = 0
-pub var day_part = 0.25
+var day_part = 0.25
 
 pub live day = @whole_days % workshop.dial.world.cycle_days()
-pub live minute = minute_of(@day_part, workshop.hours)
+pub live minute = @now.minute(workshop.hours)
 pub live now = workshop.dial.instant_at(F64(@day) + @day_part)
 pub live sun = workshop.dial.sun(@now)
 pub live fate = workshop.dial.fate(@now)
@@ -41,10 +41,6 @@ pub fn play_from(days: F64) {
 fn move_to(days: F64) {
   @whole_days = days.floor().to_int_clamped().floor_mod(workshop.dial.world.cycle_days())
   @day_part = days - days.floor()
-}
-
-fn minute_of(part: F64, hours: Int) -> Int {
-  (part * F64(60 * hours)).round().to_int_clamped(0, 60 * hours - 1)
 }
 
 task run_hours {

@@ -5,11 +5,15 @@ type FewHalfDays = Int where 1 <= it <= 16
 
 expect find(earth).is_empty() and find(mars).is_empty()
 
-test "Mercury's sun backs up by 1.1°, for four Earth days on each side of perihelion" {
+test "Mercury's sun backs up by a degree, for four Earth days on each side of perihelion" {
   [spell] = find(mercury) else panic("there should be one spell")
   expect (spell.length() * 88.0).is_near(8.2, 0.2)
   expect spell.middle().is_near(1.0, 1e-6)
-  expect spell.retreat(mercury).is_near(1.1, 0.1)
+
+  // These are from the closed form. The published 1.11° needs one more digit of eccentricity.
+  expect spell.retreat(mercury).is_near(1.156, 0.001)
+  finer = World { ..mercury, stretch: 0.2056 }
+  expect find(finer)[0].retreat(finer).is_near(1.111, 0.001)
   expect spell.covers(0.0) and spell.covers(1.99) and not spell.covers(0.5)
 }
 

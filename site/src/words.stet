@@ -1,6 +1,9 @@
 // Puts the dial's numbers into words.
 import ./design { Design, Setting }
-import ./dial { Dial }
+import ./dial { Dial, Fate }
+import ./engraving { Reversal }
+import ./sky { Sun }
+import ./spells { Spell }
 import ./world { World }
 
 pub fn inscription(dial: Dial) -> Text {
@@ -42,6 +45,42 @@ pub fn day_length(world: World) -> Text {
     2 => "1 day a year"
     else => "{world.half_days / 2}{if world.half_days % 2 == 1 { "½" } else { "" }} days a year"
   }
+}
+
+pub fn sun_report(sun: Sun, fate: Fate) -> Text {
+  height = "{sun.altitude().abs().to_fixed(0)}°"
+  match fate {
+    :marked(_) => "The sun is {height} up in the {compass_point(sun)}."
+    :off_plate =>
+      "The sun is {height} up in the {compass_point(sun)}, and the shadow runs off the plate."
+    :dark => "It's night. The sun is {height} below the horizon."
+  }
+}
+
+fn compass_point(sun: Sun) -> Text {
+  names = ["north", "northeast", "east", "southeast", "south", "southwest", "west", "northwest"]
+  names[(sun.east.atan2(sun.north).to_degrees() / 45.0).round().to_int_clamped().floor_mod(8)]
+}
+
+pub fn spell_times(design: Design, spell: Spell) -> Text {
+  dial = design.dial
+  (start, end) = (dial.days_at(spell.start), dial.days_at(spell.end))
+  day = start.floor().to_int_clamped().floor_mod(dial.world.cycle_days())
+  times = [start, end].map(days => clock(dial.instant_at(days).minute(design.hours)))
+  "Day {day + 1}, {times.join(" to ")}"
+}
+
+pub fn spell_story(world: World, reversal: Reversal) -> Text {
+  retreat = reversal.spell.retreat(world)
+  ending = if reversal.ornament() is not none {
+    ". A serpent marks the place."
+  } else if reversal.curve.samples.all(sample => sample.fate is :dark) {
+    ", but it's night here."
+  } else {
+    ", but the shadow is off the plate."
+  }
+
+  "The sun gives back {if retreat < 0.1 { "under 0.1°" } else { degrees(retreat) }}{ending}"
 }
 
 pub fn clock(minute: Int) -> Text { "{(minute / 60).zero_pad(2)}:{(minute % 60).zero_pad(2)}" }

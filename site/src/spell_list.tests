@@ -1,0 +1,63 @@
+import test_tabs { css, open_tab, wait }
+
+with test_tabs
+
+// Mercury's spell lasts 0.093 of a year, which is 67 minutes of its clock.
+test "Mercury's two spells are listed, and only the one at noon is engraved" {
+  tab = open_tab("/")
+  tab.click("Mercury")
+  expect tab.texts(css(".spell .when")) == ["Day 1, 11:26 to 12:34", "Day 1, 23:26 to 00:34"]
+  expect tab.texts(css(".spell small")) == [
+    "The sun gives back 1.2°. A serpent marks the place.",
+    "The sun gives back 1.2°, but it's night here.",
+  ]
+  expect tab.count(css(".plate .serpent")) == 1 and tab.count(css(".plate .standstill")) == 2
+}
+
+test "watching a spell shows the sun turn back, and then go on" {
+  tab = open_tab("/")
+  tab.click("Mercury")
+  tab.click("Watch")
+  expect not tab.is_visible("It's moving backward!")
+  wait(3s)
+  expect tab.is_visible("It's moving backward!")
+  wait(3s)
+  expect not tab.is_visible("It's moving backward!")
+}
+
+test "spells on the horizon have no serpent, until the dial is moved under one" {
+  tab = open_tab("/")
+  tab.click("Mercury")
+  tab.type("Longitude", "90")
+  expect tab.count(css(".plate .serpent")) == 0
+  expect tab.texts(css(".spell small"))[0]
+    == "The sun gives back 1.2°, but the shadow is off the plate."
+
+  tab.click("Go to 0°")
+  expect tab.value("Longitude") == "0" and tab.count(css(".plate .serpent")) == 1
+  wait(3s)
+  expect tab.is_visible("It's moving backward!") and tab.count(css(".tip")) == 1
+}
+
+test "a spell in the polar night can't be seen from any longitude" {
+  tab = open_tab("/?latitude=90")
+  expect tab.count(css(".spell")) == 2 and tab.count(css(".spell button")) == 0
+  tab.click("Earth")
+  expect tab.count(css(".spell")) == 0 and tab.has_text(css(".almanac"), "never turns back")
+}
+
+test "the planet and the sun's height follow the clock" {
+  tab = open_tab("/?days=2&tilt=0&stretch=0.5&latitude=30")
+  tab.type("Clock", "720")
+  expect tab.attribute(css(".planet"), "cx") == "100.0"
+  expect tab.texts(css(".sun-report")) == ["The sun is 60° up in the south."]
+  tab.type("Day", "1")
+  expect tab.attribute(css(".planet"), "cx") == "-100.0"
+
+  tab.visit("/?days=365&tilt=0&stretch=0&latitude=0")
+  tab.type("Clock", "400")
+  expect tab.texts(css(".sun-report"))
+    == ["The sun is 10° up in the east, and the shadow runs off the plate."]
+  tab.type("Clock", "1200")
+  expect tab.texts(css(".sun-report")) == ["It's night. The sun is 30° below the horizon."]
+}
