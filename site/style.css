@@ -88,6 +88,30 @@ button[aria-pressed="true"], button.primary { color: #20160a; background: var(--
 .spell small { display: block; line-height: 1.35 }
 .spell.seen .when { color: var(--backward) }
 
+.legend { display: grid; gap: 5px; margin: 0; padding: 0 }
+.legend li { display: flex; gap: 10px; align-items: center; margin: 0 }
+.legend svg { flex: none; width: 40px; border-radius: 4px }
+
+.is-marked { --share: var(--gold) }
+.is-off { --share: #c4794a }
+.is-dark { --share: #5163a8 }
+.shares { display: flex; height: 8px; overflow: hidden; border-radius: 4px }
+.shares div { background: var(--share) }
+.tally { display: flex; justify-content: space-between; margin: 0 }
+.tally div { padding-inline-start: 8px; border-inline-start: 3px solid var(--share) }
+.tally dt { font-size: 12px; color: var(--faint) }
+.tally dd { margin: 0; font: 20px var(--font-heading) }
+
+.bare-plate {
+  position: absolute;
+  inset: 50cqw 15% auto;
+  translate: 0 -50%;
+  padding: 12px 16px;
+  border-radius: 8px;
+  text-align: center;
+  background: #13254d;
+}
+
 @media (max-width: 1150px) {
   main { grid-template: "header stage" auto "settings stage" auto "almanac stage" 1fr / 300px minmax(0, 1fr) }
 }

@@ -2,6 +2,7 @@ import site
 import extra/zoomable { Zoomable }
 import widgets/tooltips
 import ./controls { Presets, Settings }
+import ./guide { Account, Legend }
 import ./orrery { Orrery }
 import ./plate { Plate }
 import ./shadow { Shadow }
@@ -24,12 +25,20 @@ view Page() {
           <Shadow/>
         </div>
       </Zoomable>
+      if workshop.engraved.tally.marked == 0 {
+        <p class="bare-plate" role="status">
+          "The sun stays so low here that the shadow's tip never lands on the plate. "
+          "Try a shorter pin, more tilt, or a latitude nearer the equator."
+        </p>
+      }
       <TimeBar/>
     </div>
     <div class="settings"><Settings/></div>
     <div class="almanac">
       <Orrery/>
       <SpellList/>
+      <Legend/>
+      <Account/>
     </div>
     <tooltips.Tooltips/>
   </main>

@@ -4,6 +4,7 @@ import ./dial { Dial, Fate }
 import ./engraving { Reversal }
 import ./sky { Sun }
 import ./spells { Spell }
+import ./thinning { Detail }
 import ./world { World }
 
 pub fn inscription(dial: Dial) -> Text {
@@ -81,6 +82,18 @@ pub fn spell_story(world: World, reversal: Reversal) -> Text {
   }
 
   "The sun gives back {if retreat < 0.1 { "under 0.1°" } else { degrees(retreat) }}{ending}"
+}
+
+pub fn thinning_report(hours: [Detail]) -> Text {
+  if hours.is_empty() { return "No hour reaches the plate." }
+
+  labeled = hours.count(detail => detail == :labeled)
+  if labeled == hours.size {
+    return "Every hour that reaches the plate has its line and its numeral."
+  }
+
+  lines = hours.count(detail => detail != :left_out).with_noun("line", "lines")
+  "{hours.size} hours reach the plate, with room for {lines} and {labeled.with_noun("numeral", "numerals")}."
 }
 
 pub fn clock(minute: Int) -> Text { "{(minute / 60).zero_pad(2)}:{(minute % 60).zero_pad(2)}" }

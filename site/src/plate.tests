@@ -1,0 +1,103 @@
+// These read the drawing back, and compare it with figures that were worked out by hand.
+import test_tabs { css, open_tab }
+import ./point { Point, center }
+
+with test_tabs
+
+// Each stroke of the pen, as its points.
+fn strokes(path: Text?) -> List<List<Point>> {
+  text = path else panic("the path has no data")
+  text.split('M').list()[1..].map(stroke => stroke.split('L').list().map(read_point))
+}
+
+fn read_point(pair: Str) -> Point {
+  [x, y] = pair.split(',').list().filter_map(number => number.to_float()) else panic("not a point")
+  Point { x, y }
+}
+
+fn points(path: Text?) -> List<Point> { strokes(path).flat_map(stroke => stroke) }
+
+// The pin is at y = 90. The noon sun is 30° up in winter, 45° at the equinoxes and 60° in summer.
+const mild_world = "/?days=100&tilt=15&stretch=0&perihelion=270&latitude=45&pin=100"
+
+test "noon is a figure eight from solstice to solstice, with each half in its own ink" {
+  tab = open_tab(mild_world)
+  climbing = points(tab.attribute(css(".hour-12 .climbing"), "d"))
+  sinking = points(tab.attribute(css(".hour-12 .sinking"), "d"))
+  for half in [climbing, sinking] {
+    heights = half.map(point => point.y).sorted()
+    expect heights[0].is_near(-83.2, 0.1) and heights[heights.size - 1].is_near(32.3, 0.1)
+  }
+
+  // After midwinter the sun is behind the clock, so the noon shadow is still in the west.
+  expect climbing.filter(point => -80.0 < point.y < -15.0).all(point => point.x < 0.0)
+  expect sinking.filter(point => -80.0 < point.y < -15.0).all(point => point.x > 0.0)
+}
+
+test "the fourth month is the equinox's straight line, and the first is the winter solstice" {
+  tab = open_tab(mild_world)
+  expect points(tab.attribute(css(".month-4"), "d")).all(point => point.y == -10.0)
+  expect points(tab.attribute(css(".month-1"), "d")).map(point => point.y).max() == -83.21
+}
+
+test "a date's curve goes from rim to rim, and isn't joined up across the night" {
+  tab = open_tab(mild_world)
+  [stroke] = strokes(tab.attribute(css(".month-7"), "d")) else panic("there should be one stroke")
+  (first, last) = (stroke[0], stroke[stroke.size - 1])
+  expect first.x < 0.0 and first.distance_to(center).is_near(380.0, 0.2)
+  expect last.x > 0.0 and last.distance_to(center).is_near(380.0, 0.2)
+}
+
+test "a slow world's trail has one stroke for each day, and a fast world has none" {
+  tab = open_tab("/?days=5&tilt=15&stretch=0&latitude=0&longitude=180")
+  expect strokes(tab.attribute(css(".trail"), "d")).size == 5
+  expect tab.is_visible("The shadow's own path, day by day")
+  tab.visit(mild_world)
+  expect tab.count(css(".trail")) == 0 and not tab.is_visible("The shadow's own path, day by day")
+}
+
+test "the red stretch runs from east to west, through the serpent" {
+  tab = open_tab("/")
+  red = points(tab.attribute(css(".backward"), "d"))
+  expect red[0].x > 50.0 and red[red.size - 1].x < -50.0
+
+  // At midwinter noon the sun is 32° up, and the pin is at 90 sin 56°.
+  expect tab.attribute(css(".plate .serpent"), "transform")?.ends_with("0.0 -181.4)") == true
+}
+
+test "the tally of a pole's moments matches one worked out by hand" {
+  tab = open_tab("/?days=100&tilt=60&stretch=0&perihelion=1&latitude=90&pin=190&hours=6")
+
+  // The shadow fits while the solar longitude is from 31.09° to 148.91°. Of each hour's 240 dates
+  // that's 78, and 120 are dark. Of the months it's 3, and 6 are dark, each with 234 more moments.
+  // One solstice's 240 are marked, and the other's are dark. Each hour crosses the rim twice.
+  marked = 6 * (78 + 2) + 3 * 234 + 240
+  off_plate = 6 * 42 + 3 * 234
+  dark = 6 * 120 + 6 * 234 + 240
+  expect tab.texts(css(".tally dt")) == ["Marked", "Off the plate", "Dark"]
+  expect tab.texts(css(".tally dd")) == [marked, off_plate, dark].map(count => count.with_commas())
+  expect tab.texts(css(".sampled")) == ["4,740 moments sampled"]
+}
+
+test "as the pin shrinks, labels go before lines do, and the page says how many are left" {
+  tab = open_tab("/?days=100&tilt=15&stretch=0&latitude=20&hours=48")
+  pin = each(120, 40)
+  tab.type("Pin height", "{pin}")
+  (lines, numerals) = (tab.count(css(".hour")), tab.count(css(".numeral")))
+  [reached, engraved, labeled] = tab.texts(css(".thinned"))[0]
+      .split(' ')
+      .list()
+      .filter_map(word => word.to_int())
+    else panic("there should be three numbers")
+  expect (engraved, labeled) == (lines, numerals) and numerals < lines
+  expect (lines < reached) == (pin == 40)
+}
+
+test "a plate that the shadow never reaches is bare, and says why" {
+  tab = open_tab("/?tilt=0&latitude=90")
+  expect tab.count(css(".hour")) == 0 and tab.count(css(".month-badge")) == 0
+  expect tab.texts(css(".tally dd"))[0] == "0"
+  expect tab.has_text(css(".bare-plate"), "never lands on the plate")
+  tab.click("Earth")
+  expect tab.count(css(".bare-plate")) == 0
+}
