@@ -57,7 +57,8 @@ button:hover { border-color: var(--gold) }
 button[aria-pressed="true"], button.primary { color: #20160a; background: var(--gold) }
 
 .presets { display: flex; flex-wrap: wrap; gap: 5px; margin-top: 14px }
-.presets button { flex: auto }
+.actions { display: flex; gap: 8px }
+.presets button, .actions button { flex: auto }
 .story { min-height: 2.6em; margin: 10px 0 14px; font: italic 15px/1.3 var(--font-heading); color: var(--faint) }
 
 .slider { display: grid; grid-template-columns: auto auto; gap: 0 8px }

@@ -1,8 +1,10 @@
 import site
 import extra/zoomable { Zoomable }
+import widgets/toasts
 import widgets/tooltips
 import ./controls { Presets, Settings }
 import ./guide { Account, Legend }
+import ./keepsake { Keepsake }
 import ./orrery { Orrery }
 import ./plate { Plate }
 import ./shadow { Shadow }
@@ -21,7 +23,7 @@ view Page() {
     <div class="stage" id="stage">
       <Zoomable label="The sundial">
         <div class="dial">
-          <Plate engraving={workshop.engraved} motto="SINE SOLE SILEO"/>
+          <Plate engraving={workshop.engraved} motto={workshop.motto}/>
           <Shadow/>
         </div>
       </Zoomable>
@@ -33,7 +35,7 @@ view Page() {
       }
       <TimeBar/>
     </div>
-    <div class="settings"><Settings/></div>
+    <div class="settings"><Settings/><Keepsake/></div>
     <div class="almanac">
       <Orrery/>
       <SpellList/>
@@ -41,5 +43,6 @@ view Page() {
       <Account/>
     </div>
     <tooltips.Tooltips/>
+    <toasts.ToastList/>
   </main>
 }

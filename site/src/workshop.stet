@@ -1,8 +1,10 @@
 // The design that's being worked on. It's kept in the page's address and nowhere else, so a link
 // shares it, a reload keeps it, and Back undoes a change.
 import router
+import unicode
 import ./design { Design, Setting }
 import ./engraving { Engraving }
+import ./mottoes { Motto }
 import ./presets { Preset }
 
 pub live current = read_address()
@@ -11,13 +13,21 @@ pub live hours = @current.hours
 pub live engraved = Engraving(@dial, @hours)
 pub live preset = Preset.all.first_where(choice => choice.design().dial == @dial)
 
+pub live own_motto = mottoes.fitted(router.query("motto") else "")
+pub live usual_motto = Motto.suiting(@engraved)
+
+pub live motto =
+  unicode.upper(if @own_motto.is_blank() { @usual_motto.latin } else { @own_motto.trim() })
+
+pub fn write_motto(text: Str) { router.step(address_of(@current, text), name: "motto") }
+
 pub fn adjust(setting: Setting, value: F64) {
   var changed = copy @current
   changed.set(setting, value)
-  router.step(address_of(changed), name: setting.name)
+  router.step(address_of(changed, @own_motto), name: setting.name)
 }
 
-pub fn start_from(chosen: Design) { router.step(address_of(chosen)) }
+pub fn start_from(chosen: Design) { router.step(address_of(chosen, @own_motto)) }
 
 // Whatever is missing or unreadable is as it is on the first preset.
 fn read_address() -> Design {
@@ -29,8 +39,9 @@ fn read_address() -> Design {
   found
 }
 
-fn address_of(chosen: Design) -> Href {
+fn address_of(chosen: Design, written: Str) -> Href {
   (place, world) = (chosen.dial, chosen.dial.world)
   planet: Href = "?days={world.days_per_year()}&tilt={world.tilt}&stretch={world.stretch}&perihelion={world.perihelion}"
-  "{planet}&latitude={place.latitude}&longitude={place.longitude}&pin={place.pin_height}&hours={chosen.hours}"
+  site: Href = "{planet}&latitude={place.latitude}&longitude={place.longitude}"
+  "{site}&pin={place.pin_height}&hours={chosen.hours}&motto={written}"
 }

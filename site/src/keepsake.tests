@@ -1,0 +1,53 @@
+import test_tabs { css, open_tab }
+
+with test_tabs
+
+test "a dial chooses its motto by what its sun does" {
+  (address, motto) = each(
+    ("/", "ETIAM SOL RETRO CEDIT"),
+    ("/?tilt=0&latitude=90", "SINE SOLE SILEO"),
+    ("/?days=1&longitude=180", "ME NESCIENTE SOL REVERTITUR"),
+    ("/?days=365&latitude=-70&pin=60", "ET MEDIA NOCTE LUCET"),
+    ("/?days=365", "NUNC FESTINAT, NUNC MORATUR"),
+    ("/?days=8&stretch=0", "LENTE HORA, CELERITER ANNI"),
+    ("/?days=365&stretch=0&tilt=50", "OBLIQUA VIA, CERTA HORA"),
+    ("/?days=365&stretch=0", "HORAS NON NUMERO NISI SERENAS"),
+  )
+  expect open_tab(address).texts(css(".motto")) == [motto]
+}
+
+test "your own motto outlasts a change of world and a reload, until it's cleared" {
+  tab = open_tab("/")
+  tab.type("Motto", "Zoë & me, 100% #1 + ")
+  tab.click("Earth")
+  tab.reload()
+  expect tab.value("Motto") == "Zoë & me, 100% #1 + "
+  expect tab.texts(css(".motto")) == ["ZOË & ME, 100% #1 +"]
+  tab.type("Motto", " ")
+  expect tab.texts(css(".motto")) == ["HORAS NON NUMERO NISI SERENAS"]
+  expect tab.has_text(css(".translation"), "I count only the sunny hours")
+}
+
+test "a copied link opens the same dial in another browser" {
+  tab = open_tab("/")
+  tab.click("Invent one")
+  tab.type("Motto", "Mine")
+  tab.click("Copy link")
+  link = tab.copied() else panic("nothing was copied")
+  (_, some(query)) = link.cut('?') else panic("the link has no design")
+  other = open_tab("/?{query}", browser: "friend")
+  expect other.texts(css(".settings .reading")) == tab.texts(css(".settings .reading"))
+  expect other.texts(css(".motto")) == ["MINE"]
+}
+
+test "the saved file is the plate that's showing, with its motto as plain text" {
+  tab = open_tab("/")
+  tab.click("Mars")
+  tab.type("Motto", "<b>")
+  tab.click("Save as SVG")
+  [file] = tab.downloads() else panic("there should be one file")
+  text = file.body.utf8_lossy()
+  expect file.name == "sundial.svg" and text.starts_with(`<svg xmlns="http://www.w3.org/2000/svg"`)
+  expect text.contains("&lt;B&gt;") and text.contains("669 DAYS A YEAR")
+  expect text.contains(tab.attribute(css(".hour-12 .climbing"), "d") else panic("noon is drawn"))
+}
