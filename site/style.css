@@ -30,14 +30,13 @@ main > header { grid-area: header }
 
 .stage {
   grid-area: stage;
-  container-type: inline-size;
   position: sticky;
   top: 20px;
   place-self: start center;
   width: min(100%, max(100dvh - 140px, 420px));
 }
 
-h1 { font-size: 36px; font-weight: 400; line-height: 1; color: var(--gold) }
+h1 { margin-bottom: 4px; font-size: 36px; font-weight: 400; line-height: 1; color: var(--gold) }
 h1 span { font-size: 20px; font-style: italic; letter-spacing: 0; white-space: nowrap }
 
 h2 {
@@ -53,10 +52,12 @@ h2 {
 section { display: grid; gap: 8px; align-content: start; margin-bottom: 18px }
 
 button { color: var(--text); background: #1c2749; border: 1px solid #39466f }
+input[placeholder] { background: #0d142b; border-color: #6675a6 }
 button:hover { border-color: var(--gold) }
 button[aria-pressed="true"], button.primary { color: #20160a; background: var(--gold) }
 
 .presets { display: flex; flex-wrap: wrap; gap: 5px; margin-top: 14px }
+.presets button { padding-inline: 7px }
 .actions { display: flex; gap: 8px }
 .presets button, .actions button { flex: auto }
 .story { min-height: 2.6em; margin: 10px 0 14px; font: italic 15px/1.3 var(--font-heading); color: var(--faint) }
@@ -65,7 +66,8 @@ button[aria-pressed="true"], button.primary { color: #20160a; background: var(--
 .reading { text-align: end; font-variant-numeric: tabular-nums; color: var(--gold) }
 .slider input { grid-column: 1 / -1; width: 100%; height: 20px; min-height: 0; margin: 0; accent-color: var(--gold) }
 
-.stage .zoomable-frame { background: none }
+#sundial { position: relative; container-type: inline-size }
+#sundial .zoomable-frame { background: none }
 .dial { position: relative; width: 100cqw }
 .plate { display: block; width: 100% }
 .shadow-layer { position: absolute; inset: 0; width: 100%; will-change: opacity }
@@ -118,6 +120,34 @@ button[aria-pressed="true"], button.primary { color: #20160a; background: var(--
 }
 
 @media (max-width: 760px) {
-  main { grid-template: "header" "stage" "settings" "almanac" / minmax(0, 1fr); padding: 16px }
-  .stage { position: static; width: 100%; margin-bottom: 20px }
+  main { display: block; padding: 16px; background: none }
+  .stage { display: contents }
+  .time-bar { margin-bottom: 24px }
+
+  /* The corner beside a small plate has room for one zoom button. */
+  #sundial :has(> button) { flex-direction: row-reverse }
+  #sundial button:is(:disabled, [aria-disabled="true"]):not(:focus-visible) { opacity: 0 }
+}
+
+/* On an upright phone, the plate stays in sight while its sliders scroll under it. */
+@media (max-width: 760px) and (min-height: 600px) {
+  :root { scroll-padding-top: 48svh }
+
+  #sundial {
+    position: sticky;
+    top: 0;
+    z-index: 2;
+    margin-inline: -16px;
+    padding: 6px max(8px, 50vw - 23svh);
+    background: #0a0f20;
+  }
+}
+
+@media (prefers-reduced-motion: no-preference) {
+  .marks { animation: grow 1.2s ease-out }
+}
+
+@keyframes grow {
+  from { clip-path: circle(0%) }
+  to { clip-path: circle(75%) }
 }

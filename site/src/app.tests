@@ -54,3 +54,19 @@ test "a mangled link opens the nearest dial that makes sense" {
     == ["LATITUDE 28° N · TILT 85° · STRETCH 0.5 · 2 YEARS A DAY"]
   expect tab.value("Hours in a day") == "8" and tab.value("Pin height") == "40"
 }
+
+test "the page fits a phone, and the plate stays in sight of the last slider" {
+  tab = open_tab("/")
+  tab.click("Pause the hours")
+  tab.resize(390, 800)
+  expect not tab.overflows_horizontally(css("html"))
+  tab.focus("Hours in a day")
+  plate = tab.bounding_box(css(".plate"))
+  expect plate.y >= 0.0 and plate.width > 340.0
+  expect tab.bounding_box("Hours in a day").y > plate.y + plate.height
+}
+
+test "nothing that someone does at random breaks the page" {
+  set_time_limit(120s)
+  open_tab("/").run_random_steps(60)
+}

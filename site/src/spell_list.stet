@@ -43,5 +43,5 @@ fn watch(spell: Spell, longitude: F64) {
 
   // This starts a little early, so that the shadow is seen to slow down and turn.
   playback.play_from(moved.dial.days_at(spell.start) - 0.02)
-  Window.scroll_into_view("stage")
+  Window.scroll_into_view("sundial")
 }

@@ -7,6 +7,8 @@ import ./engraving { Engraving }
 import ./mottoes { Motto }
 import ./presets { Preset }
 
+pub var fresh_starts = 0
+
 pub live current = read_address()
 pub live dial = @current.dial
 pub live hours = @current.hours
@@ -27,7 +29,10 @@ pub fn adjust(setting: Setting, value: F64) {
   router.step(address_of(changed, @own_motto), name: setting.name)
 }
 
-pub fn start_from(chosen: Design) { router.step(address_of(chosen, @own_motto)) }
+pub fn start_from(chosen: Design) {
+  @fresh_starts += 1
+  router.step(address_of(chosen, @own_motto))
+}
 
 // Whatever is missing or unreadable is as it is on the first preset.
 fn read_address() -> Design {
