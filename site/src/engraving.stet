@@ -98,7 +98,8 @@ fn hour_lines(dial: Dial, curves: [Curve]) -> List<HourLine> {
     anchor =
       marks.min_by(mark => (mark.instant.year_part() - midwinter).floor_mod(1.0)) else continue
     numeral = Numeral(hour, dial, anchor.point)
-    candidates.push(Candidate { root: root.point, tip: tip.point, label: numeral.frame() })
+    cuts = curve.segments().map(cut => (cut.from.point, cut.to.point))
+    candidates.push(Candidate { root: root.point, tip: tip.point, cuts, label: numeral.frame() })
     lines.push(HourLine { hour, curve, numeral, detail: :labeled })
   }
 

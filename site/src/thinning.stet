@@ -1,7 +1,7 @@
 // Decides which hours keep their labels and their lines, when there isn't room for them all.
 import ./point { Point }
 
-// Two lines can't be told apart if they're this close at both ends.
+// Two lines can't be told apart if they're this close at both ends, and all the way between.
 pub const line_gap = 14.0
 
 // The room that a label takes up.
@@ -21,12 +21,18 @@ pub fn Frame.overlaps(self, other: Frame) -> Bool {
 }
 
 // An hour's root is its mark that's nearest the pin, and its tip is the farthest.
-pub data Candidate { root: Point, tip: Point, label: Frame }
+pub data Candidate { root: Point, tip: Point, cuts: List<(Point, Point)>, label: Frame }
 
 pub type Detail = labeled | line_only | left_out
 
 fn Candidate.runs_beside(self, other: Candidate) -> Bool {
-  @root.distance_to(other.root) < line_gap and @tip.distance_to(other.tip) < line_gap
+  @root.distance_to(other.root) < line_gap
+    and @tip.distance_to(other.tip) < line_gap
+    and @cuts.all(((from, _)) => other.passes_near(from))
+}
+
+fn Candidate.passes_near(self, point: Point) -> Bool {
+  @cuts.any(((from, to)) => point.distance_to_segment(from, to) < line_gap)
 }
 
 // The hours come most important first, and each gives way only to those before it.

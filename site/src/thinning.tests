@@ -1,7 +1,7 @@
 // An upright line, with a label 40 wide at its top.
 fn line_at(x: F64) -> Candidate {
-  tip = Point { x, y: 0.0 }
-  Candidate { root: Point { x, y: 100.0 }, tip, label: Frame.around(tip, 40.0, 20.0) }
+  (root, tip) = (Point { x, y: 100.0 }, Point { x, y: 0.0 })
+  Candidate { root, tip, cuts: [(root, tip)], label: Frame.around(tip, 40.0, 20.0) }
 }
 
 fn four_lines(spacing: F64) -> List<Detail> {
@@ -22,6 +22,12 @@ test "lines that meet at only one end are both kept" {
 
   fanned = Candidate { ..line_at(20.0), root: line_at(0.0).root }
   expect thin([line_at(0.0), fanned]) == [:labeled, :line_only]
+}
+
+test "a line that shares both its ends with another, but bows away from it, is kept" {
+  (straight, bulge) = (line_at(0.0), Point { x: 30.0, y: 50.0 })
+  bowed = Candidate { ..straight, cuts: [(straight.root, bulge), (bulge, straight.tip)] }
+  expect thin([straight, bowed]) == [:labeled, :line_only]
 }
 
 test "labels one above the other overlap only if they're nearer than their height" {
