@@ -94,9 +94,8 @@ fn hour_lines(dial: Dial, curves: [Curve]) -> List<HourLine> {
     root = marks.min_by(mark => mark.point.distance_to(foot)) else continue
     tip = marks.max_by(mark => mark.point.distance_to(foot)) else continue
 
-    // Labeling each line at its first mark after midwinter keeps the numerals in order.
     anchor =
-      marks.min_by(mark => (mark.instant.year_part() - midwinter).floor_mod(1.0)) else continue
+      marks.min_by(mark => time_from_winter(mark.instant.year_part(), midwinter)) else continue
     numeral = Numeral(hour, dial, anchor.point)
     cuts = curve.segments().map(cut => (cut.from.point, cut.to.point))
     candidates.push(Candidate { root: root.point, tip: tip.point, cuts, label: numeral.frame() })
@@ -107,6 +106,13 @@ fn hour_lines(dial: Dial, curves: [Curve]) -> List<HourLine> {
 
   lines.sort_by(line => line.hour)
   lines
+}
+
+// Labeling each line at its mark nearest midwinter keeps the numerals in order. Time before
+// midwinter counts for more, so that neighboring lines are labeled on the same half of their loops.
+fn time_from_winter(years: F64, midwinter: F64) -> F64 {
+  since = (years - midwinter).floor_mod(1.0)
+  min(since, 3.0 * (1.0 - since))
 }
 
 // Noon and midnight come first, and then the hours that split the day most simply, so that what

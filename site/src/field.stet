@@ -49,7 +49,7 @@ view Hour(line: HourLine, dial: Dial) {
   climbing = cuts.filter(cut => dial.is_sun_climbing(cut.from.instant.year_part()))
   sinking = cuts.filter(cut => not dial.is_sun_climbing(cut.from.instant.year_part()))
 
-  <g class="hour hour-{line.hour}" stroke-width={if line.detail == :labeled { 1.5 } else { 0.7 }}>
+  <g class="hour hour-{line.hour}" stroke-width={if line.detail == :labeled { 1.6 } else { 1.0 }}>
     <path class="sinking" d={paths.of_cuts(sinking)} stroke={inks.pale_ink}/>
     <path class="climbing" d={paths.of_cuts(climbing)} stroke={inks.ink}/>
   </g>
@@ -84,6 +84,9 @@ view Backward(reversal: Reversal) {
   place = reversal.ornament() else return
   samples = reversal.curve.samples
 
+  <g class="serpent" transform="translate({place.x.to_fixed(1)} {place.y.to_fixed(1)})">
+    <Serpent/>
+  </g>
   <path
     class="backward"
     d={path_of(reversal.curve)}
@@ -92,9 +95,7 @@ view Backward(reversal: Reversal) {
     stroke-width="5.5"
     stroke-linecap="round"
   />
-  <g class="serpent" transform="translate({place.x.to_fixed(1)} {place.y.to_fixed(1)})">
-    <Serpent/>
-  </g>
+
   for at in [0, samples.size - 1] {
     if samples[at].fate is :marked(turn) {
       <path

@@ -33,7 +33,10 @@ pub view Legend() {
         </Key>
       }
       if workshop.engraved.reversals.any(reversal => reversal.ornament() is not none) {
-        <Key meaning="The sun moving backward"><g transform="scale(0.26)"><Serpent/></g></Key>
+        <Key meaning="The sun moving backward">
+          <g transform="scale(0.22)"><Serpent/></g>
+          <path d="M-15,0H15" stroke={inks.red} stroke-width="2.5"/>
+        </Key>
       }
     </ul>
   </section>

@@ -89,7 +89,7 @@ pub fn clearings(points: [Point]) -> List<Disk> {
 
 fn empty_disks(points: [Point]) -> List<Disk> {
   var disks = List<Disk>()
-  for distance in [240.0, 260.0, 280.0, 300.0, 320.0] {
+  for distance in [150.0, 200.0, 240.0, 260.0, 280.0, 300.0, 320.0] {
     for eighth in [4, 0, 3, 5, 1, 7] {
       middle = Point.polar(distance, tau * F64(eighth) / 8.0)
       var room = field_radius - distance

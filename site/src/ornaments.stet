@@ -90,11 +90,15 @@ pub view CompassRose() {
   </g>
 }
 
-// A serpent that bites its own tail, 30 in radius.
+// A serpent that bites its own tail, 36 in radius.
 pub view Serpent() {
-  <g stroke={inks.ink} stroke-width="0.8" stroke-linejoin="round">
-    <circle r="30" fill="none" stroke={inks.ivory} stroke-width="15" opacity="0.85"/>
-    <path d={serpent_body()} fill={inks.red}/>
+  <g
+    transform="rotate(180) scale(1.2)"
+    stroke={inks.ink}
+    stroke-width="0.8"
+    stroke-linejoin="round"
+  >
+    <path d={serpent_body()} fill={inks.green}/>
     for scale in 2..22 {
       <path
         transform="rotate({-14 * scale}) translate(0 -30) scale({1.0 - F64(scale) / 34.0})"
@@ -104,7 +108,7 @@ pub view Serpent() {
         stroke-width="1.1"
       />
     }
-    <path d="M-7,-34Q0,-41 8,-37L19,-31L8,-29L16,-22Q3,-20 -6,-25Z" fill={inks.red}/>
+    <path d="M-7,-34Q0,-41 8,-37L19,-31L8,-29L16,-22Q3,-20 -6,-25Z" fill={inks.green}/>
     <circle cx="4" cy="-33.5" r="1.9" fill={inks.gold} stroke="none"/>
   </g>
 }

@@ -10,7 +10,6 @@ pub view Plate(engraving: Engraving, motto: Str) {
   dial = engraving.dial
 
   <svg
-    xmlns="http://www.w3.org/2000/svg"
     class="plate"
     viewBox="-500 -500 1000 1000"
     role="img"
@@ -57,7 +56,7 @@ view Blank() {
 
 view Lettering(motto: Str, inscription: Str) {
   // A long motto is cut smaller, so that it stays in the top half of the band.
-  size = min(29.0, 1120.0 / F64(motto.char_count()))
+  size = min(29.0, 1040.0 / F64(motto.char_count()))
 
   <defs>
     <path id="upper-band" d="M-438,0A438,438 0 0 1 438,0"/>

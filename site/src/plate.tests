@@ -101,3 +101,18 @@ test "a plate that the shadow never reaches is bare, and says why" {
   tab.click("Earth")
   expect tab.count(css(".bare-plate")) == 0
 }
+
+test "a symmetrical plate has its numerals in order from west to east" {
+  tab = open_tab("/")
+  numerals = tab.texts(css(".numeral"))
+  expect numerals.join(" ") == "IV V VI VIII X XI XII XIII XIV XVI XVIII XIX XX"
+
+  var last_x = -500.0
+  for at in 1..=numerals.size {
+    place =
+      tab.attribute(css(".numeral:nth-of-type({at})"), "transform") else panic("it has a place")
+    x = place.cut(' ').0.strip_prefix("translate(")?.to_float() else panic("that's a number")
+    expect x > last_x
+    last_x = x
+  }
+}

@@ -35,7 +35,7 @@ table world_of(preset: Preset) -> World {
   :mercury   => world.mercury
   :sidelong  => World { half_days: 200, tilt: 66.0, stretch: 0.0, perihelion: 90.0 }
   :lace      => World { half_days: 16, tilt: 46.0, stretch: 0.0, perihelion: 0.0 }
-  :thule     => World { half_days: 48, tilt: 55.0, stretch: 0.3, perihelion: 270.0 }
+  :thule     => World { half_days: 48, tilt: 55.0, stretch: 0.1, perihelion: 45.0 }
 }
 
 // Half of these worlds have their perihelion at a solstice, which makes a symmetrical plate.

@@ -13,7 +13,7 @@ pub view Shadow() {
 
   <svg class="shadow-layer" viewBox="-500 -500 1000 1000" aria-hidden="true">
     <clipPath id="field"><circle r={field_radius}/></clipPath>
-    <circle class="night" r="498" fill="#0b1745" opacity={0.42 * @dusk}/>
+    <circle class="night" r="498" fill="#0f35b0" opacity={0.38 * @dusk}/>
     match playback.fate {
       :marked(tip) => {
         <StrikingHour/>
