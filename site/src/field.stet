@@ -1,12 +1,13 @@
 // Draws what the shadow has marked.
 import ./curve { Curve }
 import ./dial { Dial }
-import ./engraving { Engraving, HourLine, Reversal }
+import ./engraving { Engraving, HourLine }
 import ./inks
 import ./labels { Numeral, badge_radius }
 import ./ornaments { Serpent }
 import ./paths
 import ./point { Point }
+import ./reversal { Reversal }
 
 pub view Field(engraving: Engraving) {
   <g fill="none" stroke-linecap="round" stroke-linejoin="round">

@@ -1,6 +1,6 @@
 // Lists the backward spells, and leads to where each can be seen.
-import ./engraving { Reversal }
 import ./playback
+import ./reversal { Reversal }
 import ./spells { Spell }
 import ./words
 import ./workshop

@@ -1,7 +1,7 @@
 // Puts the dial's numbers into words.
 import ./design { Design, Setting }
 import ./dial { Dial, Fate }
-import ./engraving { Reversal }
+import ./reversal { Reversal }
 import ./sky { Sun }
 import ./spells { Spell }
 import ./thinning { Detail }
