@@ -22,6 +22,11 @@ pub fn Curve.new(dial: Dial, instants: [Instant], is_loop: Bool) -> Curve {
     any sample in result.samples { sample.instant == instant }
   }
 
+  // No cut begins or ends in the dark.
+  claim every cut in result.segments() {
+    dial.sun(cut.from.instant).up > 0.0 and dial.sun(cut.to.instant).up > 0.0
+  }
+
   asked = instants.map(instant => sample_at(dial, instant))
   var samples = List<Sample>()
   for at, sample in asked {
