@@ -70,3 +70,11 @@ test "nothing that someone does at random breaks the page" {
   set_time_limit(120s)
   open_tab("/").run_random_steps(60)
 }
+
+test "choosing a world twice takes only one Back to undo" {
+  tab = open_tab("/")
+  tab.click("Mars")
+  tab.click("Mars")
+  tab.back()
+  expect tab.texts(css(".presets [aria-pressed=true]")) == ["Ouroboros"]
+}

@@ -36,3 +36,9 @@ test "at the first perihelion it's noon on the prime meridian, and evening to th
   expect eastern.instant_at(0.75) == Instant(0.0, 0.75)
   expect eastern.instant_at(73.75) == Instant(0.2, 0.75)
 }
+
+test "the south's seasons are the opposite of the north's" {
+  (north, south) = (Dial { world: plain, latitude: 30.0 }, Dial { world: plain, latitude: -30.0 })
+  expect north.is_sun_climbing(0.0) and not south.is_sun_climbing(0.0)
+  expect north.midwinter().is_near(0.75, 1e-9) and south.midwinter().is_near(0.25, 1e-9)
+}

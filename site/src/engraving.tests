@@ -41,3 +41,26 @@ test "on any dial, no numeral or badge is on top of another" (dial: Dial, hours:
     + engraving.months.filter_map(line => line.badge).map(labels.badge_frame)
   for at, frame in frames { expect not frames[..at].any(other => frame.overlaps(other)) }
 }
+
+test "the tally has every moment of every kind of curve" (drawn: Dial) {
+  set_time_limit(120s)
+  dial = Dial { ..drawn, world: World { ..drawn.world, half_days: drawn.world.half_days % 4 + 1 } }
+  engraving = Engraving(dial, 6)
+  curves = List.filled_by(6, hour => tracing.equal_time(dial, F64(hour) / 6.0))
+    + engraving.months.map(line => line.curve)
+    + engraving.solstices
+    + engraving.reversals.map(reversal => reversal.curve)
+    + [engraving.trail else panic("a slow world has a trail")]
+  moments = Set.of(curves.flat_map(curve => curve.samples.map(sample => sample.instant)))
+
+  var counted = Tally { marked: 0, dark: 0, off_plate: 0 }
+  for moment in moments {
+    match dial.fate(moment) {
+      :marked(_) => counted.marked += 1
+      :dark => counted.dark += 1
+      :off_plate => counted.off_plate += 1
+    }
+  }
+
+  expect engraving.tally == counted
+}

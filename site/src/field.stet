@@ -74,7 +74,7 @@ view HourNumeral(numeral: Numeral) {
 }
 
 view Badge(month: Int, place: Point) {
-  <g class="month-badge" transform="translate({place.x} {place.y})">
+  <g class="month-badge badge-{month}" transform="translate({place.x} {place.y})">
     <circle r={badge_radius} fill={inks.blue}/>
     <text y="4" font-size="12" fill={inks.ivory}>{month}</text>
   </g>

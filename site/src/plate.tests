@@ -15,6 +15,12 @@ fn read_point(pair: Str) -> Point {
   Point { x, y }
 }
 
+// Reads a transform that begins with "translate(x y)".
+fn place_of(transform: Text?) -> Point {
+  text = transform?.strip_prefix("translate(") else panic("it isn't a translation")
+  read_point(text.cut(')').0.replace(" ", ","))
+}
+
 fn points(path: Text?) -> List<Point> { strokes(path).flat_map(stroke => stroke) }
 
 // The pin is at y = 90. The noon sun is 30° up in winter, 45° at the equinoxes and 60° in summer.
@@ -109,10 +115,26 @@ test "a symmetrical plate has its numerals in order from west to east" {
 
   var last_x = -500.0
   for at in 1..=numerals.size {
-    place =
-      tab.attribute(css(".numeral:nth-of-type({at})"), "transform") else panic("it has a place")
-    x = place.cut(' ').0.strip_prefix("translate(")?.to_float() else panic("that's a number")
+    x = place_of(tab.attribute(css(".numeral:nth-of-type({at})"), "transform")).x
     expect x > last_x
     last_x = x
   }
+}
+
+test "each month's badge is on that month's curve" {
+  tab = open_tab(mild_world)
+  expect tab.texts(css(".month-badge")).join(" ") == "1 2 3 4 5 6 7 8 9 10 11 12"
+  for month in 1..=12 {
+    place = place_of(tab.attribute(css(".badge-{month}"), "transform"))
+    expect points(tab.attribute(css(".month-{month}"), "d"))
+      .any(point => point.distance_to(place) < 0.01)
+  }
+}
+
+test "the stars are at the two ends of the red stretch" {
+  tab = open_tab("/")
+  red = points(tab.attribute(css(".backward"), "d"))
+  first = place_of(tab.attribute(css(".backward + .standstill"), "transform"))
+  second = place_of(tab.attribute(css(".standstill + .standstill"), "transform"))
+  expect first.distance_to(red[0]) < 0.01 and second.distance_to(red[red.size - 1]) < 0.01
 }

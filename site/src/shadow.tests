@@ -58,3 +58,11 @@ test "the line that glows is the hour's own" {
   tab.type("Clock", "890")
   expect tab.attribute(css(".striking"), "d")?.starts_with("M100.00,") == true
 }
+
+test "the night goes six times as fast, and leads into the next day" {
+  tab = open_tab(plain_equator)
+  tab.type("Clock", "1260")
+  tab.click("Play the hours")
+  wait(1s)
+  expect tab.value("Day") == "1" and tab.value("Clock").to_int() is some(165..=185)
+}

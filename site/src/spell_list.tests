@@ -54,6 +54,11 @@ test "the planet and the sun's height follow the clock" {
   tab.type("Day", "1")
   expect tab.attribute(css(".planet"), "cx") == "-100.0"
 
+  // At 0.1704 of the year the eccentric anomaly is 90°, so the planet is at the top of its ellipse.
+  tab.type("Day", "0")
+  tab.type("Clock", "1211")
+  expect tab.attribute(css(".planet"), "cy") == "-86.6"
+
   tab.visit("/?days=365&tilt=0&stretch=0&latitude=0")
   tab.type("Clock", "400")
   expect tab.texts(css(".sun-report"))
