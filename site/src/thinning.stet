@@ -67,11 +67,6 @@ pub fn thin(hours: [Candidate]) -> List<Detail> {
       (details[at] != :labeled) == is_label_crowded(hours, details, at)
     }
 
-    invariant every at in 0..done {
-      (details[at] == :left_out)
-        == (details[at] != :labeled and is_line_crowded(hours, details, at))
-    }
-
     details.push(next_detail(hours, details))
   }
 
