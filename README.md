@@ -19,7 +19,7 @@ It's written in Stet, whose pages are experimental. It has only been tried in Ch
 
 **Every sampled moment is counted exactly once, as marked, dark or off the plate.** That's proved of whatever samples the tally is given, even if two curves share a moment. That it's given every curve's samples is only tested.
 
-**Crowded hour labels are thinned before their lines are.** It's proved that an hour loses its label just when a more important label is in its way, and that it loses its line just when, as well as that, a more important line runs beside it. No two labels that stay have boxes that overlap. The boxes are estimated from the letters, and measuring whether two lines run together is only tested.
+**Crowded hour labels are thinned before their lines are.** It's proved that an hour loses its label just when a more important label is in its way, and that it loses its line just when, as well as that, a more important line runs beside it. No two labels that stay have boxes that overlap. The boxes are estimated from the letters. Ranking the hours, and measuring whether two boxes overlap or two lines run together, are only tested.
 
 Finding the backward spells is only tested, against Mercury's and against a plain model that watches which way the sun moves. So is everything that the page draws or says.
 
@@ -34,7 +34,7 @@ Finding the backward spells is only tested, against Mercury's and against a plai
 
 ## The code
 
-It's all in site/src, with each file's tests beside it.
+It's all in site/src, with the tests beside the code.
 
 | Part | Files |
 |-|-|
