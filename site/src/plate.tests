@@ -1,25 +1,9 @@
 // These read the drawing back, and compare it with figures that were worked out by hand.
 import test_tabs { css, open_tab }
 import ./point { Point, center }
+import ./read_back { place_of, strokes }
 
 with test_tabs
-
-// Each stroke of the pen, as its points.
-fn strokes(path: Text?) -> List<List<Point>> {
-  text = path else panic("the path has no data")
-  text.split('M').list()[1..].map(stroke => stroke.split('L').list().map(read_point))
-}
-
-fn read_point(pair: Str) -> Point {
-  [x, y] = pair.split(',').list().filter_map(number => number.to_float()) else panic("not a point")
-  Point { x, y }
-}
-
-// Reads a transform that begins with "translate(x y)".
-fn place_of(transform: Text?) -> Point {
-  text = transform?.strip_prefix("translate(") else panic("it isn't a translation")
-  read_point(text.cut(')').0.replace(" ", ","))
-}
 
 fn points(path: Text?) -> List<Point> { strokes(path).flat_map(stroke => stroke) }
 
