@@ -1,6 +1,6 @@
 // Follows the shadow through a series of moments, and joins only those that may be joined.
 import ./dial { Dial, Fate }
-import ./instant { Instant }
+import ./instant { Instant, Tick }
 import ./point { Point }
 
 pub data Sample { instant: Instant, fate: Fate }
@@ -17,7 +17,7 @@ pub fn Sample.mark(self) -> Mark? {
 
 // Samples each of the moments, and one more wherever the shadow crosses the edge of the field.
 pub fn Curve.new(dial: Dial, instants: [Instant], is_loop: Bool) -> Curve {
-  claim every sample in result.samples { identical(sample.fate, dial.fate(sample.instant)) }
+  claim result.is_cast_by(dial) and result.is_loop == is_loop
   claim every instant in instants {
     any sample in result.samples { sample.instant == instant }
   }
@@ -25,6 +25,15 @@ pub fn Curve.new(dial: Dial, instants: [Instant], is_loop: Bool) -> Curve {
   // No cut begins or ends in the dark.
   claim every cut in result.segments() {
     dial.sun(cut.from.instant).up > 0.0 and dial.sun(cut.to.instant).up > 0.0
+  }
+
+  // The samples that are added keep to the curve's time of day, or to its date.
+  claim every clock: Tick {
+    if every instant in instants { instant.clock == clock } { result.has_clock(clock) }
+  }
+
+  claim every date: Tick {
+    if every instant in instants { instant.date == date } { result.has_date(date) }
   }
 
   asked = instants.map(instant => sample_at(dial, instant))
@@ -65,6 +74,19 @@ pub fn Curve.segments(self) -> List<Segment> {
   cuts
 }
 
+// Whether each sample has what really becomes of this dial's shadow at that moment.
+pub spec fn Curve.is_cast_by(self, dial: Dial) -> Bool {
+  every sample in @samples { identical(sample.fate, dial.fate(sample.instant)) }
+}
+
+pub spec fn Curve.has_clock(self, clock: Int) -> Bool {
+  every sample in @samples { sample.instant.clock == clock }
+}
+
+pub spec fn Curve.has_date(self, date: Int) -> Bool {
+  every sample in @samples { sample.instant.date == date }
+}
+
 spec fn Curve.after(self, at: Int) -> Sample? {
   if @is_loop and at == @samples.size - 1 { @samples.first() } else { @samples.get(at + 1) }
 }
@@ -96,6 +118,9 @@ fn crossing(dial: Dial, first: Sample, second: Sample) -> Instant? {
 }
 
 fn last_marked(dial: Dial, marked: Instant, unmarked: Instant) -> Instant {
+  claim if marked.clock == unmarked.clock { result.clock == marked.clock }
+  claim if marked.date == unmarked.date { result.date == marked.date }
+
   var inside = marked, outside = unmarked
   for _ in 0..10 {
     middle = inside.halfway_to(outside)

@@ -12,12 +12,18 @@ const steps_per_spell = 96
 
 // One time of day, on every date.
 pub fn equal_time(dial: Dial, day_part: F64) -> Curve {
+  claim result.is_cast_by(dial) and result.is_loop
+  claim result.has_clock(Instant(0.0, day_part).clock)
+
   dates = spread(dial.world, 0.0, 1.0, steps_per_turn)
   Curve(dial, dates.map(years => Instant(years, day_part)), is_loop: true)
 }
 
 // One date, at every time of day.
 pub fn equal_date(dial: Dial, years: F64) -> Curve {
+  claim result.is_cast_by(dial) and result.is_loop
+  claim result.has_date(Instant(years, 0.0).date)
+
   instants = List.filled_by(steps_per_turn, i => Instant(years, F64(i) / F64(steps_per_turn)))
   Curve(dial, instants, is_loop: true)
 }
@@ -25,6 +31,8 @@ pub fn equal_date(dial: Dial, years: F64) -> Curve {
 // The path that the shadow really takes, with the date and the clock both running, until it
 // repeats.
 pub fn whole_cycle(dial: Dial) -> Curve {
+  claim result.is_cast_by(dial) and result.is_loop
+
   world = dial.world
   turns = world.cycle_days() + world.cycle_years()
   times = spread(world, 0.0, F64(world.cycle_years()), turns * steps_per_turn)
@@ -33,6 +41,8 @@ pub fn whole_cycle(dial: Dial) -> Curve {
 
 // The path that it takes from the start of a spell to the end.
 pub fn during(dial: Dial, spell: Spell) -> Curve {
+  claim result.is_cast_by(dial) and not result.is_loop
+
   times = spread(dial.world, spell.start, spell.end, steps_per_spell) + [spell.end]
   Curve(dial, times.map(years => dial.instant_at(dial.days_at(years))), is_loop: false)
 }
