@@ -1,3 +1,4 @@
+import ./design { Design }
 import ./instant { Tick, ticks }
 import ./spells
 import ./world { earth, mercury }
@@ -84,19 +85,117 @@ test "the trail goes once round its cycle, and a spell from its start to its end
   }
 }
 
-// The proofs only know about the samples, so this looks between them.
+// The proofs only know about the samples, so the rest of these tests look between them.
+
+// This tries 7 evenly spaced moments within each cut.
 fn is_lit_throughout(dial: Dial, curve: Curve) -> Bool {
-  curve.segments().all(cut => dial.sun(cut.from.instant.halfway_to(cut.to.instant)).up > 0.0)
+  curve.segments().all(cut => is_lit_between(dial, cut.from.instant, cut.to.instant, 3))
+}
+
+fn is_lit_between(dial: Dial, from: Instant, to: Instant, halvings: Int) -> Bool {
+  if halvings == 0 { return true }
+
+  middle = from.halfway_to(to)
+  dial.sun(middle).up > 0.0
+    and is_lit_between(dial, from, middle, halvings - 1)
+    and is_lit_between(dial, middle, to, halvings - 1)
 }
 
 test "no darkness hides between two joined marks, even with the shortest pin" (
   drawn: Dial,
+  half_days: TrailHalfDays,
   at: Instant,
 ) {
-  world = World { ..drawn.world, half_days: drawn.world.half_days % 6 + 1 }
-  dial = Dial { ..drawn, world, pin_height: 40 }
+  dial = Dial { ..with_half_days(drawn, half_days), pin_height: 40 }
   expect is_lit_throughout(dial, equal_time(dial, at.day_part()))
   expect is_lit_throughout(dial, equal_date(dial, at.year_part()))
   expect is_lit_throughout(dial, whole_cycle(dial))
-  expect spells.find(world).all(spell => is_lit_throughout(dial, during(dial, spell)))
+  expect spells.find(dial.world).all(spell => is_lit_throughout(dial, during(dial, spell)))
+}
+
+// A short enough night would slip between any moments that are tried. But the sun is at least this
+// many degrees up at a mark, so it has to travel twice as far to set and get back to another.
+const lowest_marked_sun = 4.8
+
+test "a mark needs the sun to be well above the horizon" (dial: Dial, at: Instant) {
+  for mark in equal_date(dial, at.year_part()).marks() {
+    expect dial.sun(mark.instant).altitude() > lowest_marked_sun
+  }
+}
+
+test "the lowest marked sun is that of the shortest pin's longest shadow" {
+  var design = Design { dial: Dial { world: World { ..earth, tilt: 85.0 }, latitude: 0.0 } }
+  design.set(:pin, 0.0)
+  var lowest = 90.0
+  for latitude in -180..=180 {
+    design.set(:latitude, F64(latitude) / 2.0)
+
+    // This sun strays far from the clock, so the longest shadow needn't be noon's.
+    for hour in 0..24 {
+      for mark in equal_time(design.dial, F64(hour) / 24.0).marks() {
+        lowest = min(lowest, design.dial.sun(mark.instant).altitude())
+      }
+    }
+  }
+
+  // At latitude 45° the pin is 470 from the far rim, and atan(40 / 470) is 4.864°.
+  expect lowest.is_near(4.864, 0.01) and lowest > lowest_marked_sun
+}
+
+// No less than the degrees that the sun travels from any sample to the next, marked or not. It adds
+// the orbit's share to the spin's, so it holds for any tilt and wherever the dial stands.
+fn longest_stride(world: World, curve: Curve) -> F64 {
+  count = curve.samples.size
+  var longest = 0.0
+  for at in 0..(if curve.is_loop { count } else { count - 1 }) {
+    (from, to) = (curve.samples[at].instant, curve.samples[(at + 1) % count].instant)
+    years = F64(ticks_until(from.date, to.date)) / F64(ticks)
+    days = F64(ticks_until(from.clock, to.clock)) / F64(ticks)
+    along_orbit = orbit.true_anomaly(world.stretch, from.year_part() + years)
+      - orbit.true_anomaly(world.stretch, from.year_part())
+    longest = max(longest, along_orbit.to_degrees() + 360.0 * (years + days))
+  }
+
+  longest
+}
+
+fn has_no_time_to_set(dial: Dial, curve: Curve) -> Bool {
+  longest_stride(dial.world, curve) < 2.0 * lowest_marked_sun
+}
+
+test "a day of 240 samples has strides of a degree and a half" {
+  curve = equal_date(Dial { world: earth, latitude: 0.0 }, 0.3)
+  expect longest_stride(earth, curve).is_near(1.5, 1e-6)
+}
+
+test "the sun has no time to set between two samples of an hour, a date or a trail" {
+  set_time_limit(120s)
+  for hundredths in 0..=70 {
+    dial = Dial { world: World { ..earth, stretch: F64(hundredths) / 100.0 }, latitude: 0.0 }
+    expect has_no_time_to_set(dial, equal_time(dial, 0.5))
+    expect has_no_time_to_set(dial, equal_date(dial, 0.0))
+    for count in 1..=24 {
+      slow = with_half_days(dial, TrailHalfDays.of(count) else continue)
+      expect has_no_time_to_set(slow, whole_cycle(slow))
+    }
+  }
+}
+
+test "the sun has no time to set between two samples of a spell, however fast the world" {
+  set_time_limit(120s)
+  var fastest = 0
+  for half_days in 1..=200 {
+    for (tilt, stretch) in [(85.0, 0.7), (85.0, 0.0), (60.0, 0.5), (30.0, 0.7), (0.0, 0.7)] {
+      for perihelion in [0.0, 45.0, 90.0] {
+        dial = Dial { world: World { half_days, tilt, stretch, perihelion }, latitude: 0.0 }
+        for spell in spells.find(dial.world) {
+          expect has_no_time_to_set(dial, during(dial, spell))
+          fastest = half_days
+        }
+      }
+    }
+  }
+
+  // At most, the orbit carries the sun round the pole 91.04 times a year. That beats 90 days' spin.
+  expect fastest == 180
 }
