@@ -60,6 +60,17 @@ pub fn Engraving.new(dial: Dial, hours_in_day: Hours) -> Engraving {
   Engraving { dial, hours, months, solstices, trail, reversals, medallions, tally: Tally(samples) }
 }
 
+// An hour has no line if it never reaches the plate, or if it was thinned out.
+pub fn Engraving.line_of(self, hour: Int) -> HourLine? {
+  claim if result is some(line) { line.hour == hour and line.detail != :left_out }
+  claim if result is some(line) {
+    any listed in @hours { identical(listed, line) }
+  }
+  claim (result is none) == every line in @hours { line.hour != hour or line.detail == :left_out }
+
+  @hours.first_where(line => line.hour == hour and line.detail != :left_out)
+}
+
 // `curves` has hour 1 first, and midnight last.
 fn hour_lines(dial: Dial, curves: [Curve]) -> List<HourLine> {
   (foot, midwinter) = (dial.pin_foot(), dial.midwinter())

@@ -47,9 +47,7 @@ view Streak(foot: Point, tip: Point) {
 view StrikingHour() {
   live hour = (playback.minute + 30) / 60 % workshop.hours
   live minutes_away = ((playback.minute + 30) % 60 - 30).abs()
-  live line = workshop.engraved.hours.first_where(
-    line => line.hour % workshop.hours == @hour and line.detail != :left_out
-  )
+  live line = workshop.engraved.line_of(if @hour == 0 { workshop.hours } else { @hour })
   live path = @line.map(found => paths.of_cuts(found.curve.segments()))
 
   <path class="striking" d={@path} opacity={1.0 - F64(@minutes_away) / 30.0}/>

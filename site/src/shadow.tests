@@ -1,4 +1,10 @@
 import test_tabs { css, open_tab, wait }
+import ./design { Design }
+import ./dial { Dial }
+import ./presets { Preset }
+import ./read_back { expect_drawn, open_design }
+import ./tracing
+import ./world { earth }
 
 with test_tabs
 
@@ -57,6 +63,41 @@ test "the line that glows is the hour's own" {
   tab = open_tab(plain_equator)
   tab.type("Clock", "890")
   expect tab.attribute(css(".striking"), "d")?.starts_with("M100.00,") == true
+}
+
+test "an hour glows just when its line is on the plate and the shadow's tip is too" {
+  dial = Dial { world: earth, latitude: 42.0, pin_height: 60 }
+  tab = open_design(Design { dial, hours: 96 })
+  var seen = Set<(Bool, Bool)>()
+  for hour in 1..96 {
+    tab.type("Clock", "{60 * hour}")
+    (has_line, has_tip) = (tab.count(css(".hour-{hour}")) == 1, tab.count(css(".tip")) == 1)
+    seen.add((has_line, has_tip))
+    if has_line and has_tip {
+      expect_drawn(tab, ".striking", tracing.equal_time(dial, F64(hour) / 96.0).segments())
+    } else {
+      expect tab.count(css(".striking[d]")) == 0
+    }
+  }
+
+  // Each case came up, including a tip that crosses an hour which was thinned out.
+  expect seen.size == 4
+}
+
+test "midnight's line glows from half an hour before to half an hour after, and keeps its gaps" {
+  design = Preset.sidelong.design()
+  tab = open_design(design)
+  (minute, hour, opacity) = each(
+    (1395, 23, "0.5"),
+    (1410, 24, "0"),
+    (1425, 24, "0.5"),
+    (0, 24, "1"),
+    (15, 24, "0.5"),
+    (30, 1, "0"),
+  )
+  tab.type("Clock", "{minute}")
+  expect_drawn(tab, ".striking", tracing.equal_time(design.dial, F64(hour) / 24.0).segments())
+  expect tab.attribute(css(".striking"), "opacity") == opacity
 }
 
 test "the night goes six times as fast, and leads into the next day" {
