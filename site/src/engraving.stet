@@ -66,6 +66,7 @@ pub fn Engraving.line_of(self, hour: Int) -> HourLine? {
   claim if result is some(line) {
     any listed in @hours { identical(listed, line) }
   }
+
   claim (result is none) == every line in @hours { line.hour != hour or line.detail == :left_out }
 
   @hours.first_where(line => line.hour == hour and line.detail != :left_out)

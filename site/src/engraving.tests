@@ -1,3 +1,4 @@
+import ./curve { Segment }
 import ./world { World, earth, mercury }
 
 const plain = World { half_days: 730, tilt: 0.0, stretch: 0.0, perihelion: 0.0 }
@@ -32,6 +33,34 @@ test "a short pin and many hours lose labels, and then lines" {
   expect hours.any(line => line.detail == :line_only) == (count > 12)
   expect hours.any(line => line.detail == :left_out) == (count == 96)
   expect hours.any(line => line.hour == count / 2 and line.detail == :labeled)
+}
+
+// The hours that lost their lines, though no line that stays is within 14 of all their marks.
+fn lost_without_cause(engraving: Engraving) -> List<Int> {
+  kept = engraving.hours.filter(line => line.detail != :left_out).map(line => line.curve.segments())
+  engraving.hours
+    .filter(line => line.detail == :left_out and not kept.any(cuts => is_along(line.curve, cuts)))
+    .map(line => line.hour)
+}
+
+fn is_along(curve: Curve, cuts: [Segment]) -> Bool {
+  curve.marks().all(mark => {
+    cuts.any(cut => mark.point.distance_to_segment(cut.from.point, cut.to.point) < 14.0)
+  })
+}
+
+test "an hour keeps its line if it parts from its neighbor just as it meets the rim" {
+  world = World { half_days: 5, tilt: 70.0, stretch: 0.57, perihelion: 106.0 }
+  expect lost_without_cause(Engraving(Dial { world, latitude: 17.0, pin_height: 124 }, 96)) == []
+
+  slowest = World { half_days: 1, tilt: 48.61147158315768, stretch: 0.5, perihelion: 0.0 }
+  dial = Dial { world: slowest, latitude: 0.0, pin_height: 64 }
+  expect lost_without_cause(Engraving(dial, 75)) == []
+}
+
+test "on any dial, a line is lost only beside one that stays" (dial: Dial, hours: Hours) {
+  set_time_limit(120s)
+  expect lost_without_cause(Engraving(dial, hours)) == []
 }
 
 test "on any dial, no numeral or badge is on top of another" (dial: Dial, hours: Hours) {

@@ -1,7 +1,7 @@
 // Decides which hours keep their labels and their lines, when there isn't room for them all.
 import ./point { Point }
 
-// Two lines can't be told apart if they're this close at both ends, and all the way between.
+// Two lines can't be told apart if they're this close at both ends, and at every mark between.
 pub const line_gap = 14.0
 
 // The room that a label takes up.
@@ -28,7 +28,7 @@ pub type Detail = labeled | line_only | left_out
 fn Candidate.runs_beside(self, other: Candidate) -> Bool {
   @root.distance_to(other.root) < line_gap
     and @tip.distance_to(other.tip) < line_gap
-    and @cuts.all(((from, _)) => other.passes_near(from))
+    and @cuts.all(((from, to)) => other.passes_near(from) and other.passes_near(to))
 }
 
 fn Candidate.passes_near(self, point: Point) -> Bool {

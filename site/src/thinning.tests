@@ -30,6 +30,17 @@ test "a line that shares both its ends with another, but bows away from it, is k
   expect thin([straight, bowed]) == [:labeled, :line_only]
 }
 
+test "a line that parts from another only at one end of a stroke is kept" {
+  (straight, middle, astray) = (line_at(0.0), Point { x: 0.0, y: 50.0 }, Point { x: 30.0, y: 50.0 })
+  (root, tip) = (straight.root, straight.tip)
+  cuts = each(
+    [(root, astray), (middle, tip)],
+    [(root, middle), (astray, tip)],
+    [(root, tip), (tip, astray)],
+  )
+  expect thin([straight, Candidate { ..straight, cuts }]) == [:labeled, :line_only]
+}
+
 test "labels one above the other overlap only if they're nearer than their height" {
   frame = Frame.around(Point { x: 0.0, y: 0.0 }, 40.0, 20.0)
   expect frame.overlaps(Frame.around(Point { x: 0.0, y: each(-19.0, 19.0) }, 40.0, 20.0))
