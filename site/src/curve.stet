@@ -1,7 +1,7 @@
 // Follows the shadow through a series of moments, and joins only those that may be joined.
-import ./dial { Dial, Fate }
+import ./dial { Dial, Fate, field_radius }
 import ./instant { Instant, Tick }
-import ./point { Point }
+import ./point { Point, center }
 
 pub data Sample { instant: Instant, fate: Fate }
 pub data Mark { instant: Instant, point: Point }
@@ -77,6 +77,17 @@ pub fn Curve.segments(self) -> List<Segment> {
 // Whether each sample has what really becomes of this dial's shadow at that moment.
 pub spec fn Curve.is_cast_by(self, dial: Dial) -> Bool {
   every sample in @samples { identical(sample.fate, dial.fate(sample.instant)) }
+}
+
+// So all that's drawn from such a curve was in sunlight, and is inside the rim.
+pub proof fn cast_curve_is_sunlit(curve: Curve, dial: Dial) {
+  require curve.is_cast_by(dial)
+  claim every mark in curve.marks() { mark.is_sunlit(dial) }
+  claim every cut in curve.segments() { cut.from.is_sunlit(dial) and cut.to.is_sunlit(dial) }
+}
+
+spec fn Mark.is_sunlit(self, dial: Dial) -> Bool {
+  dial.sun(@instant).up > 0.0 and @point.distance_to(center) <= field_radius
 }
 
 pub spec fn Curve.has_clock(self, clock: Int) -> Bool {

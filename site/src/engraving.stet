@@ -33,6 +33,14 @@ pub data Engraving {
 }
 
 pub fn Engraving.new(dial: Dial, hours_in_day: Hours) -> Engraving {
+  // Every curve on the plate is this dial's own shadow, and so is only marked in sunlight.
+  claim identical(result.dial, dial)
+  claim every line in result.hours { line.curve.is_cast_by(dial) }
+  claim every line in result.months { line.curve.is_cast_by(dial) and line.is_badge_on_a_mark() }
+  claim every curve in result.solstices { curve.is_cast_by(dial) }
+  claim every reversal in result.reversals { reversal.curve.is_cast_by(dial) }
+  claim if result.trail is some(curve) { curve.is_cast_by(dial) }
+
   hour_curves =
     List.filled_by(hours_in_day, i => tracing.equal_time(dial, F64(i + 1) / F64(hours_in_day)))
   hours = hour_lines(dial, hour_curves)
@@ -74,6 +82,8 @@ pub fn Engraving.line_of(self, hour: Int) -> HourLine? {
 
 // `curves` has hour 1 first, and midnight last.
 fn hour_lines(dial: Dial, curves: [Curve]) -> List<HourLine> {
+  claim every line in result { identical(some(line.curve), curves.get(line.hour - 1)) }
+
   (foot, midwinter) = (dial.pin_foot(), dial.midwinter())
   var lines = List<HourLine>(), candidates = List<Candidate>()
   for hour in by_importance(curves.size) {
@@ -114,6 +124,8 @@ fn by_importance(count: Size) -> List<Int> {
 
 // Months of the year's two halves can share a line, so they wear their badges at opposite ends.
 fn month_lines(dial: Dial, take taken: List<Frame>) -> List<MonthLine> {
+  claim every line in result { line.curve.is_cast_by(dial) and line.is_badge_on_a_mark() }
+
   var lines = List<MonthLine>()
   for month in 1..=months_in_year {
     years = F64(month - 1) / F64(months_in_year)
@@ -125,4 +137,9 @@ fn month_lines(dial: Dial, take taken: List<Frame>) -> List<MonthLine> {
   }
 
   lines
+}
+
+spec fn MonthLine.is_badge_on_a_mark(self) -> Bool {
+  place = @badge else return true
+  any sample in @curve.samples { identical(sample.fate, :marked(place)) }
 }

@@ -64,6 +64,10 @@ pub fn badge_frame(middle: Point) -> Frame {
 // The first of the marks that has room for a badge.
 pub fn badge_place(marks: [Mark], taken: [Frame]) -> Point? {
   claim if result is some(place) {
+    any mark in marks { identical(mark.point, place) }
+  }
+
+  claim if result is some(place) {
     every frame in taken { not badge_frame(place).overlaps(frame) }
   }
 

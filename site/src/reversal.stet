@@ -30,6 +30,8 @@ pub fn Reversal.viewpoint(self, dial: Dial) -> F64? {
 
 // In a cycle of two years each spell comes twice, at opposite times of day.
 pub fn find_reversals(dial: Dial) -> List<Reversal> {
+  claim every reversal in result { reversal.curve.is_cast_by(dial) }
+
   yearly = spells.find(dial.world)
   var reversals = List<Reversal>()
   for year in 0..dial.world.cycle_years() {
