@@ -41,6 +41,8 @@ pub fn Engraving.new(dial: Dial, hours_in_day: Hours) -> Engraving {
   claim every reversal in result.reversals { reversal.curve.is_cast_by(dial) }
   claim if result.trail is some(curve) { curve.is_cast_by(dial) }
 
+  claim are_numerals_apart(result.hours) and is_thinned_only_where_crowded(result.hours)
+
   hour_curves =
     List.filled_by(hours_in_day, i => tracing.equal_time(dial, F64(i + 1) / F64(hours_in_day)))
   hours = hour_lines(dial, hour_curves)
@@ -83,10 +85,22 @@ pub fn Engraving.line_of(self, hour: Int) -> HourLine? {
 // `curves` has hour 1 first, and midnight last.
 fn hour_lines(dial: Dial, curves: [Curve]) -> List<HourLine> {
   claim every line in result { identical(some(line.curve), curves.get(line.hour - 1)) }
+  claim are_numerals_apart(result) and is_thinned_only_where_crowded(result)
 
   (foot, midwinter) = (dial.pin_foot(), dial.midwinter())
   var lines = List<HourLine>(), candidates = List<Candidate>()
-  for hour in by_importance(curves.size) {
+  ranked = by_importance(curves.size)
+  for rank, hour in ranked {
+    invariant candidates.size == lines.size
+    invariant every at in 0..lines.size {
+      identical(candidates[at].label, lines[at].numeral.frame())
+    }
+
+    invariant every line in lines { ranked[..rank].has(line.hour) }
+    invariant every a in 0..lines.size {
+      every b in 0..a { lines[a].hour != lines[b].hour }
+    }
+
     curve = curves[hour - 1]
     marks = curve.marks()
     root = marks.min_by(mark => mark.point.distance_to(foot)) else continue
@@ -100,10 +114,13 @@ fn hour_lines(dial: Dial, curves: [Curve]) -> List<HourLine> {
     lines.push(HourLine { hour, curve, numeral, detail: :labeled })
   }
 
-  for at, detail in thinning.thin(candidates) { lines[at].detail = detail }
+  details = thinning.thin(candidates)
+  var thinned = List.filled_by(lines.size, at => HourLine { ..lines[at], detail: details[at] })
+  prove are_numerals_apart(thinned)
+  prove is_thinned_only_where_crowded(thinned)
 
-  lines.sort_by(line => line.hour)
-  lines
+  thinned.sort_by(line => line.hour)
+  thinned
 }
 
 // Labeling each line at its mark nearest midwinter keeps the numerals in order. Time before
@@ -116,6 +133,11 @@ fn time_from_winter(years: F64, midwinter: F64) -> F64 {
 // Noon and midnight come first, and then the hours that split the day most simply, so that what
 // survives thinning is evenly spaced.
 fn by_importance(count: Size) -> List<Int> {
+  claim every hour in 1..=count { result.has(hour) }
+  claim every a in 0..result.size {
+    every b in 0..a { result[a] != result[b] }
+  }
+
   List.filled_by(count, i => i + 1).sorted_by(hour => {
     simplest = [2, 4, 12, 24, 48].first_where(parts => hour * parts % count == 0) else count
     (simplest, (2 * hour - count).abs())
@@ -142,4 +164,23 @@ fn month_lines(dial: Dial, take taken: List<Frame>) -> List<MonthLine> {
 spec fn MonthLine.is_badge_on_a_mark(self) -> Bool {
   place = @badge else return true
   any sample in @curve.samples { identical(sample.fate, :marked(place)) }
+}
+
+spec fn are_numerals_apart(lines: [HourLine]) -> Bool {
+  every line in lines {
+    if line.detail == :labeled { not is_under_a_numeral(line, lines) }
+  }
+}
+
+// An hour whose numeral has room keeps both that and its line.
+spec fn is_thinned_only_where_crowded(lines: [HourLine]) -> Bool {
+  every line in lines { line.detail == :labeled or is_under_a_numeral(line, lines) }
+}
+
+spec fn is_under_a_numeral(line: HourLine, lines: [HourLine]) -> Bool {
+  any other in lines {
+    other.hour != line.hour
+      and other.detail == :labeled
+      and line.numeral.frame().overlaps(other.numeral.frame())
+  }
 }

@@ -17,7 +17,14 @@ pub fn Frame.around(middle: Point, width: F64, height: F64) -> Frame {
 }
 
 pub fn Frame.overlaps(self, other: Frame) -> Bool {
+  // The claims about labels rest on this one, since they call this function.
+  claim every point: Point { result or not (@surrounds(point) and other.surrounds(point)) }
+
   @left < other.right and other.left < @right and @top < other.bottom and other.top < @bottom
+}
+
+spec fn Frame.surrounds(self, point: Point) -> Bool {
+  @left < point.x < @right and @top < point.y < @bottom
 }
 
 // An hour's root is its mark that's nearest the pin, and its tip is the farthest.
