@@ -90,6 +90,10 @@ spec fn Mark.is_sunlit(self, dial: Dial) -> Bool {
   dial.sun(@instant).up > 0.0 and @point.distance_to(center) <= field_radius
 }
 
+pub spec fn Curve.has_a_mark(self) -> Bool {
+  any sample in @samples { sample.fate is :marked(_) }
+}
+
 pub spec fn Curve.has_clock(self, clock: Int) -> Bool {
   every sample in @samples { sample.instant.clock == clock }
 }

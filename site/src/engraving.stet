@@ -43,8 +43,10 @@ pub fn Engraving.new(dial: Dial, hours_in_day: Hours) -> Engraving {
 
   claim are_numerals_apart(result.hours) and is_thinned_only_where_crowded(result.hours)
 
-  hour_curves =
-    List.filled_by(hours_in_day, i => tracing.equal_time(dial, F64(i + 1) / F64(hours_in_day)))
+  // The tally is given every curve, even that of an hour which never reaches the plate.
+  claim result.tally.counts_once(result.samples_with(trace_hours(dial, hours_in_day)))
+
+  hour_curves = trace_hours(dial, hours_in_day)
   hours = hour_lines(dial, hour_curves)
   numerals = hours.filter(line => line.detail == :labeled).map(line => line.numeral)
   months = month_lines(dial, numerals.map(numeral => numeral.frame()))
@@ -57,11 +59,10 @@ pub fn Engraving.new(dial: Dial, hours_in_day: Hours) -> Engraving {
 
   reversals = find_reversals(dial)
 
-  var samples = List<Sample>()
-  for curve in hour_curves { samples.extend(curve.samples) }
-  for line in months { samples.extend(line.curve.samples) }
-  for curve in solstices { samples.extend(curve.samples) }
-  for reversal in reversals { samples.extend(reversal.curve.samples) }
+  var samples = hour_curves.flat_map(curve => curve.samples)
+  samples += months.flat_map(line => line.curve.samples)
+  samples += solstices.flat_map(curve => curve.samples)
+  samples += reversals.flat_map(reversal => reversal.curve.samples)
   if trail is some(curve) { samples.extend(curve.samples) }
 
   used =
@@ -82,16 +83,33 @@ pub fn Engraving.line_of(self, hour: Int) -> HourLine? {
   @hours.first_where(line => line.hour == hour and line.detail != :left_out)
 }
 
+fn trace_hours(dial: Dial, count: Hours) -> List<Curve> {
+  List.filled_by(count, i => tracing.equal_time(dial, F64(i + 1) / F64(count)))
+}
+
 // `curves` has hour 1 first, and midnight last.
 fn hour_lines(dial: Dial, curves: [Curve]) -> List<HourLine> {
   claim every line in result { identical(some(line.curve), curves.get(line.hour - 1)) }
   claim are_numerals_apart(result) and is_thinned_only_where_crowded(result)
+
+  // No hour that has a mark is dropped, except by thinning.
+  claim every hour in 1..=curves.size {
+    if curves[hour - 1].has_a_mark() {
+      any line in result { line.hour == hour }
+    }
+  }
 
   (foot, midwinter) = (dial.pin_foot(), dial.midwinter())
   var lines = List<HourLine>(), candidates = List<Candidate>()
   ranked = by_importance(curves.size)
   for rank, hour in ranked {
     invariant candidates.size == lines.size
+    invariant every done in ranked[..rank] {
+      if 1 <= done <= curves.size and curves[done - 1].has_a_mark() {
+        any line in lines { line.hour == done }
+      }
+    }
+
     invariant every at in 0..lines.size {
       identical(candidates[at].label, lines[at].numeral.frame())
     }
@@ -118,6 +136,7 @@ fn hour_lines(dial: Dial, curves: [Curve]) -> List<HourLine> {
   var thinned = List.filled_by(lines.size, at => HourLine { ..lines[at], detail: details[at] })
   prove are_numerals_apart(thinned)
   prove is_thinned_only_where_crowded(thinned)
+  prove every at in 0..lines.size { thinned[at].hour == lines[at].hour }
 
   thinned.sort_by(line => line.hour)
   thinned
@@ -183,4 +202,12 @@ spec fn is_under_a_numeral(line: HourLine, lines: [HourLine]) -> Bool {
       and other.detail == :labeled
       and line.numeral.frame().overlaps(other.numeral.frame())
   }
+}
+
+spec fn Engraving.samples_with(self, hour_curves: [Curve]) -> [Sample] {
+  hour_curves.flat_map(curve => curve.samples)
+    + @months.flat_map(line => line.curve.samples)
+    + @solstices.flat_map(curve => curve.samples)
+    + @reversals.flat_map(reversal => reversal.curve.samples)
+    + (@trail?.samples else [])
 }

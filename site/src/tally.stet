@@ -7,6 +7,7 @@ pub data Tally { marked: Int, dark: Int, off_plate: Int }
 
 // Curves cross, so several may sample the same moment. It's still counted once.
 pub fn Tally.new(samples: [Sample]) -> Tally {
+  claim result.counts_once(samples)
   claim result.marked + result.dark + result.off_plate == fates_by_moment(samples).size
   claim result.marked == fates_by_moment(samples).values().count(fate => fate is :marked(_))
   claim result.dark == fates_by_moment(samples).values().count(fate => fate is :dark)
@@ -20,6 +21,20 @@ pub fn Tally.new(samples: [Sample]) -> Tally {
 }
 
 pub fn Tally.total(self) -> Int { @marked + @dark + @off_plate }
+
+// There's a table with one row for each moment that was sampled, and these are its counts.
+pub spec fn Tally.counts_once(self, samples: [Sample]) -> Bool {
+  opaque
+  any fates: Map<Instant, Fate> {
+    (every sample in samples { fates.has(sample.instant) })
+      and (every instant, fate in fates {
+        any sample in samples { sample.instant == instant and identical(sample.fate, fate) }
+      })
+      and @marked == fates.values().count(fate => fate is :marked(_))
+      and @dark == fates.values().count(fate => fate is :dark)
+      and @off_plate == fates.values().count(fate => fate is :off_plate)
+  }
+}
 
 fn fates_by_moment(samples: [Sample]) -> Map<Instant, Fate> {
   // No moment is lost, and none is made up.
