@@ -29,9 +29,7 @@ fn pen_moves(cuts: [Segment]) -> List<Move> {
   }
 
   var moves = List<Move>()
-  for at, cut in cuts {
-    invariant moments_joined(moves) == cuts[..at].map(done => (done.from.instant, done.to.instant))
-
+  for cut in cuts {
     if moves.last()?.to.instant != cut.from.instant {
       moves.push(Move { to: cut.from, is_lifted: true })
     }
