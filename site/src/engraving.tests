@@ -63,6 +63,34 @@ test "on any dial, a line is lost only beside one that stays" (dial: Dial, hours
   expect lost_without_cause(Engraving(dial, hours)) == []
 }
 
+// How near to the pin a line comes, and how far from it.
+fn reach(line: HourLine, dial: Dial) -> (F64, F64) {
+  distances = line.curve.marks().map(mark => mark.point.distance_to(dial.pin_foot())).sorted()
+  (distances[0], distances[distances.size - 1])
+}
+
+test "on any dial, a line isn't lost to a much longer or shorter one" (dial: Dial) {
+  set_time_limit(120s)
+  hours = Engraving(dial, 96).hours
+  kept = hours.filter(line => line.detail != :left_out).map(line => reach(line, dial))
+  for lost in hours.filter(line => line.detail == :left_out) {
+    (near, far) = reach(lost, dial)
+    expect kept.any(other => other.0.is_near(near, 14.0) and other.1.is_near(far, 14.0))
+  }
+}
+
+test "on any dial, no medallion is under a mark" (dial: Dial) {
+  set_time_limit(120s)
+  engraving = Engraving(dial, 12)
+  curves = engraving.hours.map(line => line.curve)
+    + engraving.months.map(line => line.curve)
+    + engraving.solstices
+  marks = curves.flat_map(curve => curve.marks())
+  for disk in engraving.medallions {
+    expect marks.all(mark => mark.point.distance_to(disk.middle) > disk.radius)
+  }
+}
+
 test "on any dial, no numeral or badge is on top of another" (dial: Dial, hours: Hours) {
   set_time_limit(120s)
   engraving = Engraving(dial, hours)

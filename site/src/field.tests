@@ -35,6 +35,14 @@ fn expect_field(design: Design) {
   // Nothing else is drawn.
   known = ".month, .solstice, .trail, .hour path, .backward, .standstill, .marks .serpent path"
   expect tab.count(css(".marks path")) == tab.count(css(known))
+
+  // A browser would fill a path straight across its gaps.
+  unfilled = `.marks > [fill="none"] path:not([fill]), .backward[fill="none"]`
+  expect tab.count(css(unfilled))
+    == tab.count(css(".month, .solstice, .trail, .hour path, .backward"))
+
+  // The curves are only right for a pin that stands here.
+  expect tab.attribute(css(".marks + circle"), "cy")?.to_float() == dial.pin_foot().y
 }
 
 fn expect_hours(tab: BrowserTab, design: Design, lines: [HourLine]) {
@@ -51,6 +59,9 @@ fn expect_hours(tab: BrowserTab, design: Design, lines: [HourLine]) {
 
   labeled = lines.filter(line => line.detail == :labeled)
   expect tab.texts(css(".numeral")) == labeled.map(line => labels.roman(line.hour))
+
+  // The numerals' boxes are estimated for this size.
+  expect tab.count(css(`.numeral[font-size="20"]`)) == labeled.size
   for at, line in labeled {
     (middle, turn) = (line.numeral.middle, line.numeral.turn.to_degrees())
     transform = tab.attribute(css(".numeral:nth-of-type({at + 1})"), "transform") else panic("none")

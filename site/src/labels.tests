@@ -19,6 +19,12 @@ test "a numeral is just past a short line, and in the ring for a long one" {
     and (frame.bottom - frame.top).is_near(65.0, 1e-9)
 }
 
+test "a numeral's box has 9 for an I, 16 for any other letter, and a margin" {
+  (text, width) = each(("III", 33.0), ("XL", 38.0), ("XCVI", 63.0))
+  expect Numeral { text, middle: center, turn: 0.0 }.frame()
+    == Frame { left: -width / 2.0, top: -10.0, right: width / 2.0, bottom: 10.0 }
+}
+
 test "a clearing covers none of the points, and stays in the field" (places: [(i8, i8)]) {
   points = places.map(((x, y)) => Point { x: F64(x) * 3.0, y: F64(y) * 3.0 })
   for disk in clearings(points) {

@@ -24,6 +24,18 @@ test "the shadow's tip is marked by day, runs off the plate at dusk, and is gone
   expect tab.count(css(".streak")) == 0
 }
 
+test "the shadow runs from the pin to its tip, and is cut off at the rim" {
+  tab = open_tab("/?days=365&tilt=0&stretch=0&latitude=45&pin=100")
+  tab.type("Clock", "720")
+  expect tab.attribute(css(".streak"), "transform")?.starts_with("translate(0 90)") == true
+  outline = tab.attribute(css(".streak"), "d")?.strip_prefix("M-7,0L-1.5,") else panic("no streak")
+  expect outline.cut('h').0.to_float()?.is_near(-100.0, 0.01) == true
+
+  tab.type("Clock", "1050")
+  expect tab.count(css(`[clip-path="url(#field)"] > .streak`)) == 1
+  expect tab.attribute(css("#field circle"), "r") == "380"
+}
+
 test "half a year on, the noon shadow has gone from its winter length to its summer one" {
   tab = open_tab("/?days=100&tilt=15&stretch=0&perihelion=270&latitude=45&pin=100&hours=10")
   tab.type("Clock", "300")
