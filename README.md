@@ -13,15 +13,27 @@ It's written in Stet, whose pages are experimental. It has only been tried in Ch
 
 ## The rules it keeps
 
-**Marks are made only when the sun lights the plate.** It's proved that a moment is dark just when the sun isn't above the horizon, that every mark is inside the rim, and that both ends of every cut are in sunlight. It's also proved that a spell gets a place for its serpent just when one of its moments is marked, and that the place is such a mark. Where the sun stands and where its shadow falls are only tested, against almanac figures and cases worked by hand.
+The proofs cover calls that return, and reach as far as the laid-out plate and the pen's moves. None covers a view.
 
-**Curves break across darkness.** It's proved that a cut joins two samples just when they're neighbors on a curve and both are marked. That the samples are in order, and that no night hides between two of them, is only tested.
+**Marks are made only when the sun lights the plate.**
+- Proved: A moment is dark just when the sun isn't above the horizon. Every hour, month, solstice, spell and green path on a plate comes from that dial's own shadow, so its marks, and both ends of its cuts, are in sunlight and inside the rim. A month's badge is on one of its marks. A spell gets a place for its serpent just when one of its moments is marked, and the place is such a mark.
+- Only tested: Where the sun stands, where its shadow falls, and that a tip inside the rim is always marked. The tests use almanac figures and cases worked by hand.
 
-**Every sampled moment is counted exactly once, as marked, dark or off the plate.** That's proved of whatever samples the tally is given, even if two curves share a moment. That it's given every curve's samples is only tested.
+**Curves break across darkness.**
+- Proved: A cut joins two samples just when they're neighbors on a curve and both are marked. Hours, dates and the green path are traced as loops, so the new year and midnight don't break them, and a spell isn't. An hour's curve keeps to one time of day, and a date's to one date. The pen joins just the moments that the cuts it's given join.
+- Only tested: That the samples are in order and go round once, and that no night hides between two of them. The sun is over 4.8° up at any mark, and travels under 9.6° between samples, so it has no time to set and come back. That travel is measured at each hundredth of stretch, for an hour, a date and every day length that has a green path. For spells, it's measured on a grid of worlds up to the fastest that has any. On generated dials, seven moments within each cut are tried as well.
 
-**Crowded hour labels are thinned before their lines are.** It's proved that an hour loses its label just when a more important label is in its way, and that it loses its line just when, as well as that, a more important line runs beside it. No two labels that stay have boxes that overlap. The boxes are estimated from the letters. Ranking the hours, and measuring whether two boxes overlap or two lines run together, are only tested.
+**Every sampled moment is counted exactly once, as marked, dark or off the plate.**
+- Proved: The plate's tally counts each moment of its traced hours, months, solstices, spells and green path once, under its own fate, even if two curves share it. It counts nothing else.
+- Only tested: That every hour, month and solstice is traced, at its right time.
 
-Finding the backward spells is only tested, against Mercury's and against a plain model that watches which way the sun moves. So is everything that the page draws or says.
+**Crowded hour labels are thinned before their lines are.**
+- Proved: Thinning takes an hour's label just when a more important label is in its way, and takes its line just when, as well as that, a more important line runs beside it. On the finished plate, only thinning drops an hour that has a mark, an hour is thinned only if a numeral that stays is in its way, and no two numerals that stay have boxes that overlap. Looking up an hour's line, as the glow does, never finds one that was thinned out.
+- Only tested: Ranking the hours, estimating a box from its letters, that boxes which are apart aren't taken to overlap, and measuring whether two lines run together. That's measured at each mark of the line that would go.
+
+**The page draws what was laid out.** That's only tested. For the presets and for generated designs, the tests read back every line, numeral, serpent and star in the field, and compare them with the layout. On a crowded plate, they read back the glow at each hour.
+
+Finding the backward spells is only tested, against Mercury's and against a plain model that watches which way the sun moves. So is everything that the page says.
 
 ## How it models a world
 
@@ -34,7 +46,7 @@ Finding the backward spells is only tested, against Mercury's and against a plai
 
 ## The code
 
-It's all in site/src, with the tests beside the code.
+It's all in site/src, with the tests beside the code. read_back.tests has the helpers that read a drawing back.
 
 | Part | Files |
 |-|-|
