@@ -66,3 +66,14 @@ test "the planet and the sun's height follow the clock" {
   tab.type("Clock", "1200")
   expect tab.texts(css(".sun-report")) == ["It's night. The sun is 30° below the horizon."]
 }
+
+// This far north only the ends of the spell can reach the plate, and only if one comes near noon.
+test "a spell that's only seen well away from its middle still has a place to go to" {
+  expect open_tab("/?latitude=53&longitude=15").count(css(".plate .serpent")) == 1
+
+  tab = open_tab("/?latitude=53")
+  expect tab.count(css(".plate .serpent")) == 0
+  expect tab.count(css(".spell button")) == 2
+  tab.click(css(".spell:first-of-type button"))
+  expect tab.count(css(".plate .serpent")) == 1
+}
