@@ -18,14 +18,20 @@ pub fn Reversal.ornament(self) -> Point? {
   marks.get(marks.size / 2)?.point
 }
 
-// The longitude where the sun is highest in the middle of the spell, if a dial there would mark it.
+// A longitude where a dial would mark some of the spell, if there is one. At any moment the tip is
+// nearest the center where the sun is highest, so that's the one place to try for each moment.
 pub fn Reversal.viewpoint(self, dial: Dial) -> F64? {
-  on_equator = Dial { ..dial, latitude: 0.0, longitude: 0.0 }
-  sun = on_equator.sun(on_equator.instant_at(on_equator.days_at(@spell.middle())))
-  longitude = F64(sun.east.atan2(sun.up).to_degrees().round().to_int_clamped(-180, 180))
-  if tracing.during(Dial { ..dial, longitude }, @spell).marks().is_empty() { return none }
+  longitudes = tracing.times_during(dial.world, @spell).filter_map(years => noon_view(dial, years))
+  longitudes.get(longitudes.size / 2)
+}
 
-  longitude
+// The whole longitude where the sun is highest at this time, if a dial there would mark it.
+fn noon_view(dial: Dial, years: F64) -> F64? {
+  on_equator = Dial { ..dial, latitude: 0.0, longitude: 0.0 }
+  sun = on_equator.sun(on_equator.instant_at(on_equator.days_at(years)))
+  longitude = F64(sun.east.atan2(sun.up).to_degrees().round().to_int_clamped(-180, 180))
+  moved = Dial { ..dial, longitude }
+  if moved.fate(moved.instant_at(moved.days_at(years))) is :marked(_) { longitude } else { none }
 }
 
 // In a cycle of two years each spell comes twice, at opposite times of day.

@@ -43,8 +43,13 @@ pub fn whole_cycle(dial: Dial) -> Curve {
 pub fn during(dial: Dial, spell: Spell) -> Curve {
   claim result.is_cast_by(dial) and not result.is_loop
 
-  times = spread(dial.world, spell.start, spell.end, steps_per_spell) + [spell.end]
+  times = times_during(dial.world, spell)
   Curve(dial, times.map(years => dial.instant_at(dial.days_at(years))), is_loop: false)
+}
+
+// The times that a spell is sampled at, in years. They're the same for every dial on the world.
+pub fn times_during(world: World, spell: Spell) -> List<F64> {
+  spread(world, spell.start, spell.end, steps_per_spell) + [spell.end]
 }
 
 // Times from `start` up to `end`, which is left out. They're closest where the planet is fastest.
