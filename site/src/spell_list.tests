@@ -77,3 +77,13 @@ test "a spell that's only seen well away from its middle still has a place to go
   tab.click(css(".spell:first-of-type button"))
   expect tab.count(css(".plate .serpent")) == 1
 }
+
+test "Back from a spell's viewpoint returns to the longitude that was set by keyboard" {
+  tab = open_tab("/")
+  tab.press_in("Longitude", "right")
+  expect tab.value("Longitude") == "1"
+  tab.press_in("Go to 180° E", "enter")
+  expect tab.value("Longitude") == "180"
+  tab.back()
+  expect tab.value("Longitude") == "1"
+}
