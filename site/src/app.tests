@@ -1,4 +1,5 @@
-import test_tabs { css, open_tab }
+import test_tabs { BrowserTab, css, open_tab }
+import ./design { Setting }
 
 with test_tabs
 
@@ -46,6 +47,36 @@ test "Back undoes a change" {
   expect tab.value("Axial tilt") == "60"
   tab.back()
   expect tab.value("Axial tilt") == "25.2"
+}
+
+type Control = slider(Setting) | motto | preset | viewpoint
+
+fn use_by_keyboard(tab: BrowserTab, control: Control) {
+  match control {
+    :slider(setting) => tab.press_in(setting.label, "left")
+    :motto => tab.press_in("Motto", "a")
+    :preset => tab.press_in("Mercury", "enter")
+    :viewpoint => tab.press_in(css(".spell:not(.seen) button"), "enter")
+  }
+}
+
+// A press of the pointer always begins a new step, so it's the keyboard that can run two together.
+test "by keyboard, Back undoes just the last of any two controls" {
+  set_time_limit(120s)
+  controls = Setting.all.map(setting => Control.slider(setting)) + [:motto, :preset, :viewpoint]
+  tab = open_tab("/")
+  for first in controls {
+    for second in controls.filter(control => control != first) {
+      // The one spell here comes in the night, so it has a viewpoint to go to.
+      tab.visit("/?days=2&longitude=170&hours=8")
+      use_by_keyboard(tab, first)
+      between = tab.address()
+      use_by_keyboard(tab, second)
+      expect tab.address() != between
+      tab.back()
+      expect tab.address() == between
+    }
+  }
 }
 
 test "a mangled link opens the nearest dial that makes sense" {
