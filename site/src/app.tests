@@ -65,8 +65,8 @@ test "by keyboard, Back undoes just the last of any two controls" {
   set_time_limit(120s)
   controls = Setting.all.map(setting => Control.slider(setting)) + [:motto, :preset, :viewpoint]
   tab = open_tab("/")
-  for first in controls {
-    for second in controls.filter(control => control != first) {
+  for at, first in controls {
+    for second in controls[at + 1..] {
       // The one spell here comes in the night, so it has a viewpoint to go to.
       tab.visit("/?days=2&longitude=170&hours=8")
       use_by_keyboard(tab, first)

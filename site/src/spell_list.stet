@@ -39,7 +39,7 @@ view SpellRow(reversal: Reversal) {
 fn watch(spell: Spell, longitude: F64) {
   var moved = copy workshop.current
   moved.set(:longitude, longitude)
-  if moved != workshop.current { workshop.adjust(:longitude, longitude) }
+  if moved != workshop.current { workshop.change_to(moved) }
 
   // This starts a little early, so that the shadow is seen to slow down and turn.
   playback.play_from(moved.dial.days_at(spell.start) - 0.02)

@@ -23,15 +23,19 @@ pub live motto =
 
 pub fn write_motto(text: Str) { router.step(address_of(@current, text), name: "motto") }
 
+// For a slider, whose moves in a row are one step for Back to undo.
 pub fn adjust(setting: Setting, value: F64) {
   var changed = copy @current
   changed.set(setting, value)
   router.step(address_of(changed, @own_motto), name: setting.name)
 }
 
+// For a button, whose change is always a step of its own.
+pub fn change_to(chosen: Design) { router.step(address_of(chosen, @own_motto)) }
+
 pub fn start_from(chosen: Design) {
   @fresh_starts += 1
-  router.step(address_of(chosen, @own_motto))
+  change_to(chosen)
 }
 
 // Whatever is missing or unreadable is as it is on the first preset.
