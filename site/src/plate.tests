@@ -122,3 +122,10 @@ test "the stars are at the two ends of the red stretch" {
   second = place_of(tab.attribute(css(".standstill + .standstill"), "transform"))
   expect first.distance_to(red[0]) < 0.01 and second.distance_to(red[red.size - 1]) < 0.01
 }
+
+test "at the pole of an upright planet the sun never rises, so every moment is dark" {
+  tab = open_tab("/?tilt=0&latitude=90")
+  expect tab.texts(css(".tally dd"))[..2] == ["0", "0"]
+  tab.type("Clock", "720")
+  expect tab.count(css(".streak")) == 0
+}
