@@ -42,3 +42,23 @@ test "the south's seasons are the opposite of the north's" {
   expect north.is_sun_climbing(0.0) and not south.is_sun_climbing(0.0)
   expect north.midwinter().is_near(0.75, 1e-9) and south.midwinter().is_near(0.25, 1e-9)
 }
+
+test "a sun that's just on the horizon is dark, and one that's barely above it is not" (
+  drawn: Dial,
+  at: Instant,
+) {
+  // With no tilt, it stays there at both poles.
+  upright = World { ..drawn.world, tilt: 0.0 }
+  for latitude in [-90.0, 90.0] {
+    expect Dial { ..drawn, world: upright, latitude }.fate(at) is :dark
+  }
+
+  // If the orbit is round too, it rises and sets at six, on any date and at any latitude.
+  dial = Dial { ..drawn, world: World { ..upright, stretch: 0.0 } }
+  (sunrise, sunset) = (Instant(at.year_part(), 0.25), Instant(at.year_part(), 0.75))
+  expect dial.fate(sunrise) is :dark and dial.fate(sunset) is :dark
+  if dial.latitude.abs() <= 89.5 {
+    expect dial.fate(Instant { ..sunrise, clock: sunrise.clock + 1 }) is :off_plate
+    expect dial.fate(Instant { ..sunset, clock: sunset.clock - 1 }) is :off_plate
+  }
+}

@@ -10,11 +10,11 @@ test "the tally for a plain world's equator matches one worked out by hand" {
 
   // Of 6 hours, 3 are marked and 3 are dark, on each of 240 dates. The solstices fall on two of the
   // 12 months. Each month has 234 more times, of which 98 are within 75.26° of noon, and 2 where it
-  // crosses the rim. Sunrise and sunset themselves may round either way.
+  // crosses the rim. Another 18 are lit but off the plate, and sunrise and sunset are dark.
   expect engraving.hours.map(line => line.hour) == [2, 3, 4]
   expect engraving.tally.total() == 6 * 240 + 12 * (234 + 2)
   expect engraving.tally.marked == 3 * 240 + 12 * (98 + 2)
-  expect 12 * 18 <= engraving.tally.off_plate <= 12 * 20
+  expect engraving.tally.off_plate == 12 * 18
 }
 
 test "Mercury's spell is ornamented at noon, but not at midnight or on the horizon" {
