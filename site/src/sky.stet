@@ -6,6 +6,9 @@ import ./world { World }
 
 pub type Latitude = F64 where -90.0 <= it <= 90.0
 
+// A sun that's this near the horizon is on it. Otherwise rounding would decide whether it's dark.
+const rounding_error = 1e-12
+
 // The direction of the sun from the ground, as a vector of length 1.
 pub data Sun { east: F64, north: F64, up: F64 }
 
@@ -29,9 +32,10 @@ pub fn sun_at(world: World, latitude: Latitude, instant: Instant) -> Sun {
   outward = x * meridian.cos() + y * meridian.sin()
 
   slope = latitude.to_radians()
+  up = z * slope.sin() + outward * slope.cos()
   Sun {
     east: y * meridian.cos() - x * meridian.sin(),
     north: z * slope.cos() - outward * slope.sin(),
-    up: z * slope.sin() + outward * slope.cos(),
+    up: if up.abs() < rounding_error { 0.0 } else { up },
   }
 }
