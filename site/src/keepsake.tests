@@ -51,3 +51,12 @@ test "the saved file is the plate that's showing, with its motto as plain text" 
   expect text.contains("&lt;B&gt;") and text.contains("669 DAYS A YEAR")
   expect text.contains(tab.attribute(css(".hour-12 .climbing"), "d") else panic("noon is drawn"))
 }
+
+test "a motto with U+FFFF or U+FFFE in it is saved without them, since no SVG file can hold them" {
+  tab = open_tab("/?motto=a%EF%BF%BFb%EF%BF%BEc")
+  tab.click("Save as SVG")
+  [file] = tab.downloads() else panic("there should be one file")
+  text = file.body.utf8_lossy()
+  expect not text.contains("\u{FFFF}") and not text.contains("\u{FFFE}")
+  expect text.contains(">ABC<")
+}
