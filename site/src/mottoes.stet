@@ -26,12 +26,13 @@ pub fn Motto.suiting(engraving: Engraving) -> Motto {
   if world.tilt >= 40.0 { :oblique } else { :serene }
 }
 
-// What can be engraved of a motto that someone wrote. An SVG file can't hold control characters.
+// What can be engraved of a motto that someone wrote. An SVG file can't hold control characters,
+// U+FFFE or U+FFFF.
 pub fn fitted(written: Str) -> Text {
   var motto = ""
   for letter in written.chars {
     if motto.char_count() == longest_motto { break }
-    if letter >= ' ' { motto.push_char(letter) }
+    if letter >= ' ' and letter is not '\u{FFFE}' | '\u{FFFF}' { motto.push_char(letter) }
   }
 
   motto
