@@ -11,13 +11,23 @@ Pick a world, or move the sliders for its day, tilt and orbit and for the dial's
 
 It's written in Stet, whose pages are experimental. It has only been tried in Chromium.
 
+## Open questions
+
+The spec doesn't settle these. To see one, add its query to the page's address.
+
+- **Should a slow world's plate show only the moments that its own dial meets?** It now has the curves for every longitude on its latitude. So `?days=1&tilt=30&stretch=0&latitude=75` has 15 hours, though its own shadow's tip never lands on the plate, and nothing says so. The alternative would leave little but the green path.
+- **Must the numerals go round in order?** Each stands at its own line, but where an hour meets the rim twice, it may be at either end. So `?latitude=53` reads XI, IV, XII, V. The alternative is to label all hours on the same half of the year.
+- **Should even the slightest spell be found?** `?days=6&tilt=81&stretch=0.102&perihelion=202` says that the sun never turns back, though it does, by under a ten-thousandth of a degree. The alternative is to search round each peak of the sun's speed.
+- **Should lines be compared between their marks too?** Lines run together if they're within 14 mm at each mark. With 96 hours and the shortest pin, a line that goes can be nearly 16 mm away between marks. The alternative would make thinning slower.
+- **Should a motto be fitted by its width?** It's now sized by its count of letters, so more than about 30 emoji run off the ends of the band. The alternative is to measure it in the browser.
+
 ## The rules it keeps
 
 The proofs cover calls that return, and reach as far as the laid-out plate and the pen's moves. None covers a view.
 
 **Marks are made only when the sun lights the plate.**
 - Proved: A moment is dark just when the sun isn't above the horizon. Every hour, month, solstice, spell and green path on a plate comes from that dial's own shadow, so its marks, and both ends of its cuts, are in sunlight and inside the rim. A month's badge is on one of its marks. A spell gets a place for its serpent just when one of its moments is marked, and the place is such a mark.
-- Only tested: Where the sun stands, where its shadow falls, and that a tip inside the rim is always marked. The tests use almanac figures and cases worked by hand.
+- Only tested: Where the sun stands, where its shadow falls, and that a tip inside the rim is always marked. The tests use almanac figures and cases worked by hand. They also check that a sun exactly on the horizon is dark.
 
 **Curves break across darkness.**
 - Proved: A cut joins two samples just when they're neighbors on a curve and both are marked. Hours, dates and the green path are traced as loops, so the new year and midnight don't break them, and a spell isn't. An hour's curve keeps to one time of day, and a date's to one date. The pen joins just the moments that the cuts it's given join.
@@ -28,17 +38,17 @@ The proofs cover calls that return, and reach as far as the laid-out plate and t
 - Only tested: That every hour, month and solstice is traced, at its right time.
 
 **Crowded hour labels are thinned before their lines are.**
-- Proved: Thinning takes an hour's label just when a more important label is in its way, and takes its line just when, as well as that, a more important line runs beside it. On the finished plate, only thinning drops an hour that has a mark, an hour is thinned only if a numeral that stays is in its way, and no two numerals that stay have boxes that overlap. Looking up an hour's line, as the glow does, never finds one that was thinned out.
-- Only tested: Ranking the hours, estimating a box from its letters, that boxes which are apart aren't taken to overlap, and measuring whether two lines run together. That's measured at each mark of the line that would go.
+- Proved: Thinning takes an hour's label just when a more important label that stays is in its way. It takes the line too just when a more important line that stays also runs beside it. On the finished plate, only thinning drops an hour that has a mark, an hour is thinned only if a numeral that stays is in its way, and no two numerals that stay have boxes that overlap. Looking up an hour's line, as the glow does, never finds one that was thinned out.
+- Only tested: Ranking the hours, estimating a box from its letters, that boxes which are apart aren't taken to overlap, and measuring whether two lines run together. That's measured at each mark of the line that would go. It's also only tested that the finished plate loses a line only beside one that stays.
 
 **The page draws what was laid out.** That's only tested. For the presets and for generated designs, the tests read back every line, numeral, serpent and star in the field, and compare them with the layout. On a crowded plate, they read back the glow at each hour.
 
-Finding the backward spells is only tested, against Mercury's and against a plain model that watches which way the sun moves. So is everything that the page says.
+Finding the backward spells is only tested, against Mercury's and against a plain model that watches which way the sun moves. So is everything that the page says, and that a spell which the plate doesn't see has a "Go to" button just when another longitude does.
 
 ## How it models a world
 
 - The orbit is Kepler's ellipse, and its stretch is its eccentricity, up to 0.7. The planet spins the way it orbits, with a tilt of up to 85°. The sun is a point, and there's no air.
-- Day length is given as solar days in a year, from ½ to 1,000. It goes by halves, so the sky repeats after one year or two.
+- Day length is given as solar days in a year, from ½ to 1,000. It goes by halves, so the sky repeats after one year or two. The slider stops at 23 of them, and the address takes any.
 - The year begins when the planet is nearest its sun, and has 12 equal months. The clock keeps local mean time. Longitude 0° is where it's noon as the first year begins.
 - The hour and month curves hold for every longitude on the dial's latitude. On a slow world, any one dial sees only a few of those moments, so its shadow's own path is dotted in green. That's left out if it takes more than 12 days to repeat.
 - The sun moves backward when it goes east round the pole. A spell that lasts less than a quarter of a degree of the orbit may be missed. One that the plate doesn't see is listed, but not engraved.

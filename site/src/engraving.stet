@@ -141,8 +141,8 @@ fn hour_lines(dial: Dial, curves: [Curve]) -> List<HourLine> {
   thinned
 }
 
-// Labeling each line at its mark nearest midwinter keeps the numerals in order. Time before
-// midwinter counts for more, so that neighboring lines are labeled on the same half of their loops.
+// Labeling each line at its mark nearest midwinter tends to keep the numerals in order. Time before
+// midwinter counts for more, so that most neighbors are labeled on the same half of their loops.
 fn time_from_winter(years: F64, midwinter: F64) -> F64 {
   since = (years - midwinter).floor_mod(1.0)
   min(since, 3.0 * (1.0 - since))
