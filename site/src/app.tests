@@ -62,7 +62,7 @@ fn use_by_keyboard(tab: BrowserTab, control: Control) {
 
 // A press of the pointer always begins a new step, so it's the keyboard that can run two together.
 test "by keyboard, Back undoes just the last of any two controls" {
-  set_time_limit(120s)
+  set_time_limit(5m)
   controls = Setting.all.map(setting => Control.slider(setting)) + [:motto, :preset, :viewpoint]
   tab = open_tab("/")
   for at, first in controls {

@@ -14,7 +14,6 @@ const step = tau / F64(steps)
 pub data Spell { start: F64, end: F64 }
 
 pub fn Spell.length(self) -> F64 { @end - @start }
-pub fn Spell.middle(self) -> F64 { (@start + @end) / 2.0 }
 
 pub fn Spell.covers(self, years: F64) -> Bool { (years - @start).floor_mod(1.0) < @length() }
 

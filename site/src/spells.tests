@@ -3,6 +3,8 @@ import ./world { Bearing, Stretch, Tilt, earth, mars, mercury }
 
 type FewHalfDays = Int where 1 <= it <= 16
 
+fn Spell.middle(self) -> F64 { (@start + @end) / 2.0 }
+
 expect find(earth).is_empty() and find(mars).is_empty()
 
 test "Mercury's sun backs up by a degree, for four Earth days on each side of perihelion" {
