@@ -11,15 +11,22 @@ Pick a world, or move the sliders for its day, tilt and orbit and for the dial's
 
 It's written in Stet, whose pages are experimental. It has only been tried in Chromium.
 
-## Open questions
+## Reading the plate
 
-The spec doesn't settle these. To see one, add its query to the page's address.
+To see an example, add its query to the page's address.
 
-- **Should a slow world's plate show only the moments that its own dial meets?** It now has the curves for every longitude on its latitude. So `?days=1&tilt=30&stretch=0&latitude=75` has 15 hours, though its own shadow's tip never lands on the plate, and nothing says so. The alternative would leave little but the green path.
-- **Must the numerals go round in order?** Each stands at its own line, but where an hour meets the rim twice, it may be at either end. So `?latitude=53` reads XI, IV, XII, V. The alternative is to label all hours on the same half of the year.
-- **Should even the slightest spell be found?** `?days=6&tilt=81&stretch=0.102&perihelion=202` says that the sun never turns back, though it does, by under a ten-thousandth of a degree. The alternative is to search round each peak of the sun's speed.
-- **Should lines be compared between their marks too?** Lines run together if they're within 14 mm at each mark. With 96 hours and the shortest pin, a line that goes can be nearly 16 mm away between marks. The alternative would make thinning slower.
-- **Should a motto be fitted by its width?** It's now sized by its count of letters, so more than about 30 emoji run off the ends of the band. The alternative is to measure it in the browser.
+- **A slow world's curves serve every longitude.** If its sky repeats within 12 days, a note says so. The note points to the green path if that has a mark, and otherwise suggests another longitude, as at `?days=1&tilt=30&stretch=0&latitude=75`. If nothing is marked, there's no note. The legend lists the green path only when it has a mark.
+- **Numerals needn't go round in order,** so `?latitude=53` reads XI, IV, XII, V. A numeral is pale and italic when it stands in the ring, and its hour's line meets the rim under it in the pale ink of summer to winter. If the line meets the rim there twice, the nearer end counts. Every other numeral is dark and upright. The legend explains the pale ones when there are any.
+- **Under 1° of tilt there are no seasons to tell apart,** so no month has a badge and no numeral is pale. The months' curves stay.
+- **A line under the sliders says when the first year begins,** by this dial's own day and clock.
+- **A dark sun whose depth rounds to 0° is said to be on the horizon.** The moment is still dark.
+- **Serpents make way for each other.** A serpent rings the middle mark of its red stretch. If one from earlier in the list of spells is within a serpent's width, 88 mm, it moves to the nearest of its own marks that's clear of all those. If there's none, it stays.
+
+## Limits
+
+- **The slightest spells may be missed.** `?days=6&tilt=81&stretch=0.102&perihelion=202` says that the sun never turns back, though it does, by under a ten-thousandth of a degree.
+- **Lines are compared at their marks.** They run together if they're within 14 mm at each one. With 96 hours and the shortest pin, a line that goes can be nearly 16 mm away between marks.
+- **A motto is sized by its count of letters,** so more than about 30 emoji run off the ends of the band.
 
 ## The rules it keeps
 
