@@ -20,6 +20,9 @@ pub data HourLine { key hour: Int, curve: Curve, numeral: Numeral, detail: Detai
 // The first moment of a month. Its badge is left off if there's no room.
 pub data MonthLine { key month: Int, curve: Curve, badge: Point? }
 
+// The curves serve every longitude, so a slow dial's own shadow may never touch them.
+pub type OwnPath = on_plate | never_lands
+
 pub data Engraving {
   dial: Dial,
   // Only the hours that ever reach the plate.
@@ -69,6 +72,18 @@ pub fn Engraving.new(dial: Dial, hours_in_day: Hours) -> Engraving {
     samples.filter_map(sample => sample.mark()?.point) + numerals.map(numeral => numeral.middle)
   medallions = labels.clearings(used + [dial.pin_foot()])
   Engraving { dial, hours, months, solstices, trail, reversals, medallions, tally: Tally(samples) }
+}
+
+// This is none if the world is too fast to have a trail, or if the plate is bare.
+pub fn Engraving.own_path(self) -> OwnPath? {
+  // Nobody is pointed to a trail that isn't on the plate.
+  claim (result == :on_plate) == (@trail is some(curve) and curve.has_a_mark())
+  claim (result == :never_lands)
+    == (@trail is some(curve) and not curve.has_a_mark() and @tally.marked > 0)
+
+  curve = try @trail
+  if not curve.marks().is_empty() { return :on_plate }
+  if @tally.marked > 0 { :never_lands } else { none }
 }
 
 // An hour has no line if it never reaches the plate, or if it was thinned out.

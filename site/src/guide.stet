@@ -5,11 +5,14 @@ import ./words
 import ./workshop
 
 pub view Legend() {
+  live own_path = workshop.engraved.own_path()
+
   <section>
     <h2>"Reading the plate"</h2>
     <p class="faint">
       "The shadow's tip lies where the curve for the hour crosses the curve for the date."
     </p>
+    if @own_path is some(path) { <p class="own-path faint">{words.own_path_note(path)}</p> }
     <ul class="legend">
       <Key meaning="An hour, from winter to summer">
         <path d="M-15,0H15" stroke={inks.ink} stroke-width="2"/>
@@ -21,7 +24,7 @@ pub view Legend() {
         <path d="M-15,-4H15" stroke={inks.blue}/>
         <path d="M-15,3H15" stroke={inks.blue} stroke-width="3"/>
       </Key>
-      if workshop.engraved.trail is not none {
+      if @own_path == :on_plate {
         <Key meaning="The shadow's own path, day by day">
           <path
             d="M-14,0H15"

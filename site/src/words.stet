@@ -1,6 +1,7 @@
 // Puts the dial's numbers into words.
 import ./design { Design, Setting }
 import ./dial { Dial, Fate }
+import ./engraving { OwnPath }
 import ./reversal { Reversal }
 import ./sky { Sun }
 import ./spells { Spell }
@@ -82,6 +83,15 @@ pub fn spell_story(world: World, reversal: Reversal) -> Text {
   }
 
   "The sun gives back {if retreat < 0.1 { "under 0.1°" } else { degrees(retreat) }}{ending}"
+}
+
+pub fn own_path_note(path: OwnPath) -> Text {
+  ending = match path {
+    :on_plate => "This dial's own shadow keeps to the green path."
+    :never_lands => "Here the shadow's tip never lands on the plate, so try another longitude."
+  }
+
+  "These curves serve every longitude on this latitude. {ending}"
 }
 
 pub fn thinning_report(hours: [Detail]) -> Text {

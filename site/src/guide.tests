@@ -1,0 +1,55 @@
+import test_tabs { BrowserTab, css, open_tab }
+import ./design { Design }
+import ./read_back { on_sliders, open_design, strokes }
+
+with test_tabs
+
+const green_key = "The shadow's own path, day by day"
+
+const keeps_to_green = "These curves serve every longitude on this latitude. This dial's own shadow keeps to the green path."
+
+const never_lands = "These curves serve every longitude on this latitude. Here the shadow's tip never lands on the plate, so try another longitude."
+
+fn has_green_path(tab: BrowserTab) -> Bool {
+  tab.count(css(".trail")) == 1 and not strokes(tab.attribute(css(".trail"), "d")).is_empty()
+}
+
+test "a slow dial keeps the hours that its shadow never touches, and the page says why" {
+  tab = open_tab("/?days=1&tilt=30&stretch=0&latitude=75")
+  expect tab.count(css(".hour")) == 15
+  expect tab.texts(css(".own-path")) == [never_lands]
+  expect not has_green_path(tab) and not tab.is_visible(green_key)
+
+  tab.type("Longitude", "180")
+  expect tab.count(css(".hour")) == 15
+  expect tab.texts(css(".own-path")) == [keeps_to_green]
+  expect has_green_path(tab) and tab.is_visible(green_key)
+}
+
+test "Earth and a bare plate have no note on longitudes, and no green path in the legend" {
+  tab = open_tab("/?tilt=0&latitude=90")
+  if each(false, true) { tab.click("Earth") }
+  expect tab.count(css(".own-path")) == 0 and not tab.is_visible(green_key)
+}
+
+test "the note is for a sky that repeats within 12 days" {
+  (days, notes) = each(("12", 1), ("13", 0), ("5.5", 1), ("6.5", 0))
+  expect open_tab("/?days={days}").count(css(".own-path")) == notes
+}
+
+type FewHalfDays = Int where 1 <= it <= 4
+
+test "on any slow dial, the page points to the green path just when it's drawn" (
+  wanted: Design,
+  half_days: FewHalfDays,
+) {
+  set_time_limit(5m)
+  var design = on_sliders(Design { ..wanted, hours: 6 })
+  design.dial.world.half_days = half_days
+  tab = open_design(design)
+
+  is_bare = tab.count(css(`.marks path:not([d=""])`)) == 0
+  expect tab.is_visible(green_key) == has_green_path(tab)
+  expect tab.texts(css(".own-path")).join("")
+    == if has_green_path(tab) { keeps_to_green } else if is_bare { "" } else { never_lands }
+}
