@@ -17,7 +17,7 @@ pub type Hours = Int where 6 <= it <= 96
 
 pub data HourLine { key hour: Int, curve: Curve, numeral: Numeral, detail: Detail }
 
-// The first moment of a month. Its badge is left off if there's no room.
+// The first moment of a month. Its badge is left off if there's no room, or there are no seasons.
 pub data MonthLine { key month: Int, curve: Curve, badge: Point? }
 
 // The curves serve every longitude, so a slow dial's own shadow may never touch them.
@@ -45,6 +45,8 @@ pub fn Engraving.new(dial: Dial, hours_in_day: Hours) -> Engraving {
   claim if result.trail is some(curve) { curve.is_cast_by(dial) }
 
   claim are_numerals_apart(result.hours) and is_thinned_only_where_crowded(result.hours)
+  claim result.months.size == months_in_year
+  claim every line in result.months { dial.world.tilt >= 1.0 or line.badge is none }
 
   // The tally is given every curve, even that of an hour which never reaches the plate.
   claim result.tally.counts_once(result.samples_with(trace_hours(dial, hours_in_day)))
@@ -180,13 +182,15 @@ fn by_importance(count: Size) -> List<Int> {
 // Months of the year's two halves can share a line, so they wear their badges at opposite ends.
 fn month_lines(dial: Dial, take taken: List<Frame>) -> List<MonthLine> {
   claim every line in result { line.curve.is_cast_by(dial) and line.is_badge_on_a_mark() }
+  claim result.size == months_in_year
+  claim every line in result { dial.world.has_seasons() or line.badge is none }
 
   var lines = List<MonthLine>()
   for month in 1..=months_in_year {
     years = F64(month - 1) / F64(months_in_year)
     curve = tracing.equal_date(dial, years)
     marks = if dial.is_sun_climbing(years) { curve.marks() } else { curve.marks().reversed() }
-    badge = labels.badge_place(marks, taken)
+    badge = if dial.world.has_seasons() { labels.badge_place(marks, taken) } else { none }
     if badge is some(place) { taken.push(labels.badge_frame(place)) }
     lines.push(MonthLine { month, curve, badge })
   }

@@ -115,6 +115,15 @@ test "each month's badge is on that month's curve" {
   }
 }
 
+test "under 1° of tilt the months keep their curves, but have no badges" {
+  tab = open_tab("/")
+  (preset, tilt, badges) = each(("Mercury", "0", 0), ("Earth", "0.9", 0), ("Earth", "1", 12))
+  tab.click(preset)
+  tab.type("Axial tilt", tilt)
+  expect tab.count(css(".month-badge")) == badges
+  expect tab.count(css(`.month:not([d=""])`)) == 12
+}
+
 test "the stars are at the two ends of the red stretch" {
   tab = open_tab("/")
   red = points(tab.attribute(css(".backward"), "d"))

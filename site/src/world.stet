@@ -18,6 +18,9 @@ pub data World {
 
 pub fn World.days_per_year(self) -> F64 { F64(@half_days) / 2.0 }
 
+// With less tilt than this, the months' curves all but fall on one line.
+pub fn World.has_seasons(self) -> Bool { @tilt >= 1.0 }
+
 // A cycle is the shortest time that is both whole days and whole years. After it, the sky repeats.
 pub fn World.cycle_years(self) -> Int {
   if @half_days % 2 == 0 { 1 } else { 2 }
