@@ -67,6 +67,27 @@ test "the planet and the sun's height follow the clock" {
   expect tab.texts(css(".sun-report")) == ["It's night. The sun is 30° below the horizon."]
 }
 
+test "Mercury's sun is on the horizon at 06:00, and casts no shadow" {
+  tab = open_tab("/")
+  tab.click("Mercury")
+  tab.type("Clock", "360")
+  expect tab.texts(css(".sun-report")) == ["The sun is on the horizon."]
+  expect tab.count(css(".streak")) == 0
+}
+
+// With 96 hours, this sun rises at minute 1440, and climbs a sixteenth of a degree each minute.
+test "a dark sun is on the horizon just when its depth rounds to 0°" {
+  tab = open_tab("/?days=365&tilt=0&stretch=0&latitude=0&hours=96")
+  (minute, report) = each(
+    (1431, "It's night. The sun is 1° below the horizon."),
+    (1433, "The sun is on the horizon."),
+    (1440, "The sun is on the horizon."),
+    (1441, "The sun is 0° up in the east, and the shadow runs off the plate."),
+  )
+  tab.type("Clock", "{minute}")
+  expect tab.texts(css(".sun-report")) == [report]
+}
+
 // This far north only the ends of the spell can reach the plate, and only if one comes near noon.
 test "a spell that's only seen well away from its middle still has a place to go to" {
   expect open_tab("/?latitude=53&longitude=15").count(css(".plate .serpent")) == 1

@@ -55,6 +55,7 @@ pub fn sun_report(sun: Sun, fate: Fate) -> Text {
     :marked(_) => "The sun is {height} up in the {compass_point(sun)}."
     :off_plate =>
       "The sun is {height} up in the {compass_point(sun)}, and the shadow runs off the plate."
+    :dark if height == "0°" => "The sun is on the horizon."
     :dark => "It's night. The sun is {height} below the horizon."
   }
 }
