@@ -77,6 +77,7 @@ button[aria-pressed="true"], button.primary { color: #20160a; background: var(--
 
 .time-bar { display: flex; flex-wrap: wrap; gap: 10px 28px; margin-top: 16px }
 .time-bar > div { display: grid; flex: 1 1 240px; grid-template-columns: auto 1fr; gap: 10px; align-items: center }
+.year-start { flex-basis: 100%; margin: 0; text-align: center }
 
 .faint { color: var(--faint) }
 

@@ -29,6 +29,7 @@ pub view TimeBar() {
         on.slide={playback.go_to_day(value.to_int_clamped())}
       />
     </div>
+    <p class="year-start faint">{words.year_start(workshop.current)}</p>
   </div>
 }
 

@@ -66,11 +66,22 @@ fn compass_point(sun: Sun) -> Text {
 }
 
 pub fn spell_times(design: Design, spell: Spell) -> Text {
-  dial = design.dial
-  (start, end) = (dial.days_at(spell.start), dial.days_at(spell.end))
-  day = start.floor().to_int_clamped().floor_mod(dial.world.cycle_days())
-  times = [start, end].map(days => clock(dial.instant_at(days).minute(design.hours)))
-  "Day {day + 1}, {times.join(" to ")}"
+  times = [spell.start, spell.end].map(years => clock_at(design, years))
+  "Day {day_at(design.dial, spell.start)}, {times.join(" to ")}"
+}
+
+pub fn year_start(design: Design) -> Text {
+  (day, time) = (day_at(design.dial, 0.0), clock_at(design, 0.0))
+  "The first year begins on day {day} at {time}, with the planet nearest its sun."
+}
+
+// What the Day and Clock sliders show, so many years after the first perihelion.
+fn day_at(dial: Dial, years: F64) -> Int {
+  1 + dial.days_at(years).floor().to_int_clamped().floor_mod(dial.world.cycle_days())
+}
+
+fn clock_at(design: Design, years: F64) -> Text {
+  clock(design.dial.instant_at(design.dial.days_at(years)).minute(design.hours))
 }
 
 pub fn spell_story(world: World, reversal: Reversal) -> Text {
