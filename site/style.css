@@ -95,6 +95,7 @@ button[aria-pressed="true"], button.primary { color: #20160a; background: var(--
 .legend { display: grid; gap: 5px; margin: 0; padding: 0 }
 .legend li { display: flex; gap: 10px; align-items: center; margin: 0 }
 .legend svg { flex: none; width: 40px; border-radius: 4px }
+.pale-numeral { font: italic bold 17px var(--font-heading); text-anchor: middle }
 
 .is-marked { --share: var(--gold) }
 .is-off { --share: #c4794a }

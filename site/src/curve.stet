@@ -7,12 +7,20 @@ pub data Sample { instant: Instant, fate: Fate }
 pub data Mark { instant: Instant, point: Point }
 pub data Segment { from: Mark, to: Mark }
 
+// A place where a curve breaks off, and the cut that reaches it.
+pub data End { point: Point, cut: Segment }
+
 // In a loop, the first sample follows the last.
 pub type Curve { pub readonly samples: List<Sample>, pub readonly is_loop: Bool }
 
 pub fn Sample.mark(self) -> Mark? {
   :marked(point) = @fate else return none
   Mark { instant: @instant, point }
+}
+
+// A cut that spans a solstice belongs to the half of the year that it starts in.
+pub fn Segment.is_climbing(self, dial: Dial) -> Bool {
+  dial.is_sun_climbing(@from.instant.year_part())
 }
 
 // Samples each of the moments, and one more wherever the shadow crosses the edge of the field.
@@ -72,6 +80,28 @@ pub fn Curve.segments(self) -> List<Segment> {
   }
 
   cuts
+}
+
+// The two ends of each unbroken run of cuts. A loop only has them where it meets the rim.
+pub fn Curve.ends(self) -> List<End> {
+  claim every end in result {
+    any cut in @segments() { identical(end.cut, cut) }
+  }
+
+  claim every end in result {
+    identical(end.point, end.cut.from.point) or identical(end.point, end.cut.to.point)
+  }
+
+  cuts = @segments()
+  var ends = List<End>()
+  for at, cut in cuts {
+    next = cuts[(at + 1) % cuts.size]
+    if cut.to.instant == next.from.instant { continue }
+    ends.push(End { point: cut.to.point, cut })
+    ends.push(End { point: next.from.point, cut: next })
+  }
+
+  ends
 }
 
 // Whether each sample has what really becomes of this dial's shadow at that moment.

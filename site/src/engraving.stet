@@ -15,7 +15,13 @@ const most_days_with_trail = 12
 // How many hours the planet's people divide their day into.
 pub type Hours = Int where 6 <= it <= 96
 
-pub data HourLine { key hour: Int, curve: Curve, numeral: Numeral, detail: Detail }
+pub data HourLine {
+  key hour: Int,
+  curve: Curve,
+  numeral: Numeral,
+  is_numeral_pale: Bool,
+  detail: Detail,
+}
 
 // The first moment of a month. Its badge is left off if there's no room, or there are no seasons.
 pub data MonthLine { key month: Int, curve: Curve, badge: Point? }
@@ -146,7 +152,8 @@ fn hour_lines(dial: Dial, curves: [Curve]) -> List<HourLine> {
     numeral = Numeral(hour, dial, anchor.point)
     cuts = curve.segments().map(cut => (cut.from.point, cut.to.point))
     candidates.push(Candidate { root: root.point, tip: tip.point, cuts, label: numeral.frame() })
-    lines.push(HourLine { hour, curve, numeral, detail: :labeled })
+    is_numeral_pale = numeral.is_pale(dial, curve)
+    lines.push(HourLine { hour, curve, numeral, is_numeral_pale, detail: :labeled })
   }
 
   details = thinning.thin(candidates)

@@ -1,4 +1,5 @@
 import ./curve { Segment }
+import ./point { center }
 import ./world { World, earth, mercury }
 
 const plain = World { half_days: 730, tilt: 0.0, stretch: 0.0, perihelion: 0.0 }
@@ -97,6 +98,41 @@ test "on any dial, no numeral or badge is on top of another" (dial: Dial, hours:
   frames = engraving.hours.filter(line => line.detail == :labeled).map(line => line.numeral.frame())
     + engraving.months.filter_map(line => line.badge).map(labels.badge_frame)
   for at, frame in frames { expect not frames[..at].any(other => frame.overlaps(other)) }
+}
+
+// A plain model of a numeral's ink. It walks the samples for marks whose neighbors aren't marked.
+fn should_be_pale(line: HourLine, dial: Dial) -> Bool {
+  (samples, middle) = (line.curve.samples, line.numeral.middle)
+  radius = middle.x.hypot(middle.y)
+  if dial.world.tilt < 1.0 or not radius.is_near(401.0, 0.01) { return false }
+
+  foot = Point { x: middle.x * 380.0 / radius, y: middle.y * 380.0 / radius }
+  var nearest = Numeral { ..line.numeral, middle: center, turn: 0.0 }.frame().right, is_pale = false
+  for at, sample in samples {
+    :marked(point) = sample.fate else continue
+    before = samples[(at - 1).floor_mod(samples.size)]
+    after = samples[(at + 1) % samples.size]
+    if before.fate is :marked(_) and after.fate is :marked(_) { continue }
+
+    expect point.distance_to(center) > 379.0
+    if point.distance_to(foot) >= nearest { continue }
+
+    nearest = point.distance_to(foot)
+    cut_from = if before.fate is :marked(_) { before } else { sample }
+    is_pale = not dial.is_sun_climbing(cut_from.instant.year_part())
+  }
+
+  is_pale
+}
+
+test "on any dial, a numeral is pale just where the pale half meets the rim" (
+  dial: Dial,
+  hours: Hours,
+) {
+  set_time_limit(120s)
+  for line in Engraving(dial, hours).hours {
+    expect line.is_numeral_pale == should_be_pale(line, dial)
+  }
 }
 
 test "the tally has every moment of every kind of curve" (drawn: Dial) {

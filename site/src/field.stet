@@ -39,7 +39,9 @@ pub view Field(engraving: Engraving) {
     if line.badge is some(place) { <Badge month={line.month} place={place}/> }
   }
   for at, reversal in engraving.reversals key at { <Backward reversal={reversal}/> }
-  for line in engraving.hours if line.detail == :labeled { <HourNumeral numeral={line.numeral}/> }
+  for line in engraving.hours if line.detail == :labeled {
+    <HourNumeral numeral={line.numeral} is_pale={line.is_numeral_pale}/>
+  }
 }
 
 fn path_of(curve: Curve) -> Text { paths.of_cuts(curve.segments()) }
@@ -47,8 +49,8 @@ fn path_of(curve: Curve) -> Text { paths.of_cuts(curve.segments()) }
 // The shadow meets an hour's loop twice a day, so each half of the year has its own ink.
 view Hour(line: HourLine, dial: Dial) {
   cuts = line.curve.segments()
-  climbing = cuts.filter(cut => dial.is_sun_climbing(cut.from.instant.year_part()))
-  sinking = cuts.filter(cut => not dial.is_sun_climbing(cut.from.instant.year_part()))
+  climbing = cuts.filter(cut => cut.is_climbing(dial))
+  sinking = cuts.filter(cut => not cut.is_climbing(dial))
 
   <g class="hour hour-{line.hour}" stroke-width={if line.detail == :labeled { 1.6 } else { 1.0 }}>
     <path class="sinking" d={paths.of_cuts(sinking)} stroke={inks.pale_ink}/>
@@ -56,14 +58,16 @@ view Hour(line: HourLine, dial: Dial) {
   </g>
 }
 
-view HourNumeral(numeral: Numeral) {
+// A pale numeral is in italic too, so that color isn't the only sign.
+view HourNumeral(numeral: Numeral, is_pale: Bool) {
   <text
     class="numeral"
     transform="translate({numeral.middle.x} {numeral.middle.y}) rotate({numeral.turn.to_degrees()})"
     y="7"
     font-size="20"
     font-weight="bold"
-    fill={inks.ink}
+    font-style={if is_pale { "italic" } else { "normal" }}
+    fill={if is_pale { inks.pale_ink } else { inks.ink }}
     stroke={inks.ivory}
     stroke-width="4"
     stroke-linejoin="round"

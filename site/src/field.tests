@@ -4,7 +4,9 @@ import test_tabs { BrowserTab, css, open_tab }
 import ./design { Design }
 import ./point { center }
 import ./presets { Preset }
-import ./read_back { expect_drawn, on_sliders, open_design, place_of, strokes }
+import ./read_back {
+  dark_numerals, expect_drawn, on_sliders, open_design, pale_numerals, place_of, strokes,
+}
 import ./tracing
 import ./world { World, earth }
 
@@ -68,6 +70,19 @@ fn expect_hours(tab: BrowserTab, design: Design, lines: [HourLine]) {
     expect place_of(transform).distance_to(middle) < 0.01
     expect transform.cut_last('(').1?.strip_suffix(")")?.to_float()?.is_near(turn, 0.01) == true
   }
+
+  pale = labeled.filter(line => line.is_numeral_pale)
+  expect tab.texts(css(pale_numerals)) == pale.map(line => line.numeral.text)
+  expect tab.count(css(dark_numerals)) == labeled.size - pale.size
+  for line in pale {
+    inked =
+      strokes(tab.attribute(css(".hour-{line.hour} .sinking"), "d")).flat_map(stroke => stroke)
+    expect inked.any(point => {
+      point.distance_to(center) > 379.0 and point.distance_to(line.numeral.middle) < 60.0
+    })
+  }
+
+  expect tab.count(css(".legend .pale-numeral")) == if pale.is_empty() { 0 } else { 1 }
 }
 
 fn expect_spells(tab: BrowserTab, reversals: [Reversal]) {

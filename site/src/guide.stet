@@ -20,6 +20,11 @@ pub view Legend() {
       <Key meaning="That hour, from summer to winter">
         <path d="M-15,0H15" stroke={inks.pale_ink} stroke-width="2"/>
       </Key>
+      if workshop.engraved.hours.any(line => line.detail == :labeled and line.is_numeral_pale) {
+        <Key meaning="A pale, italic numeral stands at its hour's summer-to-winter half">
+          <text class="pale-numeral" y="6" fill={inks.pale_ink}>"IV"</text>
+        </Key>
+      }
       <Key meaning="A month's start, or in bold a solstice">
         <path d="M-15,-4H15" stroke={inks.blue}/>
         <path d="M-15,3H15" stroke={inks.blue} stroke-width="3"/>

@@ -60,3 +60,21 @@ test "a motto with U+FFFF or U+FFFE in it is saved without them, since no SVG fi
   expect not text.contains("\u{FFFF}") and not text.contains("\u{FFFE}")
   expect text.contains(">ABC<")
 }
+
+test "the saved plate keeps its pale, italic numerals" {
+  tab = open_tab("/?latitude=53")
+  tab.click("Save as SVG")
+  [file] = tab.downloads() else panic("there should be one file")
+  numerals = file.body.utf8_lossy()
+    .split_text("</text>")
+    .list()
+    .filter_map(part => part.cut_text(`class="numeral"`).1)
+  (style, ink, expected) = each(
+    ("italic", "#96621f", "IV V VI VIII X"),
+    ("normal", "#35220d", "XI XII XIII XIV XV XVI XVII XVIII XIX XX"),
+  )
+  cut = numerals.filter(
+    tag => tag.contains("font-style=\"{style}\"") and tag.contains("fill=\"{ink}\"")
+  )
+  expect cut.filter_map(tag => tag.cut('>').1).join(" ") == expected
+}

@@ -1,6 +1,6 @@
 // Finds places on the plate for the hours' numerals, the months' badges and the medallions.
 import math { pi, tau }
-import ./curve { Mark }
+import ./curve { Curve, End, Mark }
 import ./dial { Dial, field_radius }
 import ./point { Point, center }
 import ./thinning { Frame }
@@ -39,8 +39,29 @@ fn winterward(dial: Dial, place: Point) -> F64 {
   if dial.latitude >= 0.0 { northward.bearing_to(center) } else { center.bearing_to(northward) }
 }
 
+// An hour can meet the rim on either half of its loop, so the numeral takes that half's ink.
+pub fn Numeral.is_pale(self, dial: Dial, curve: Curve) -> Bool {
+  dial.world.has_seasons() and @end_under(curve) is some(end) and not end.cut.is_climbing(dial)
+}
+
+// Where the curve meets the rim under this numeral, or the nearest such place if there are several.
+// There's none for a numeral in the field, or for one in the ring whose line turns short of the
+// rim.
+fn Numeral.end_under(self, curve: Curve) -> End? {
+  if @middle.distance_to(center) <= field_radius { return none }
+
+  foot = Point.polar(field_radius, center.bearing_to(@middle))
+  curve.ends()
+    .filter(end => end.point.distance_to(foot) <= @width() / 2.0)
+    .min_by(end => end.point.distance_to(foot))
+}
+
+fn Numeral.width(self) -> F64 {
+  6.0 + @text.bytes.sum(letter => if letter == 'I' { 9.0 } else { 16.0 })
+}
+
 pub fn Numeral.frame(self) -> Frame {
-  width = 6.0 + @text.bytes.sum(letter => if letter == 'I' { 9.0 } else { 16.0 })
+  width = @width()
   (along, across) = (@turn.cos().abs(), @turn.sin().abs())
   Frame.around(
     @middle,

@@ -1,7 +1,7 @@
 // These read the drawing back, and compare it with figures that were worked out by hand.
 import test_tabs { css, open_tab }
 import ./point { Point, center }
-import ./read_back { place_of, strokes }
+import ./read_back { dark_numerals, pale_numerals, place_of, strokes }
 
 with test_tabs
 
@@ -103,6 +103,48 @@ test "a symmetrical plate has its numerals in order from west to east" {
     expect x > last_x
     last_x = x
   }
+}
+
+test "a numeral is pale and italic where its hour's pale half meets the rim, and the legend says so" {
+  (address, pale, dark) = each(
+    ("/?latitude=53", "IV V VI VIII X", "XI XII XIII XIV XV XVI XVII XVIII XIX XX"),
+    ("/", "IV V VI VIII", "X XI XII XIII XIV XVI XVIII XIX XX"),
+  )
+  tab = open_tab(address)
+  expect tab.texts(css(pale_numerals)).join(" ") == pale
+  expect tab.texts(css(dark_numerals)).join(" ") == dark
+  expect tab.texts(css(`.legend .pale-numeral[fill="#96621f"]`)) == ["IV"]
+  expect tab.has_text(css(".legend"), "A pale, italic numeral")
+}
+
+test "Earth's and Mercury's numerals are all dark, and the legend has no pale one" {
+  tab = open_tab("/")
+  preset = each("Earth", "Mercury")
+  tab.click(preset)
+  expect tab.texts(css(dark_numerals)) == tab.texts(css(".numeral"))
+  if preset == "Earth" { expect tab.count(css(dark_numerals)) == 11 }
+  expect tab.count(css(".pale-numeral")) == 0 and not tab.has_text(css(".legend"), "pale")
+}
+
+test "under 1° of tilt, no numeral is pale" {
+  (tilt, has_pale) = each(("0.9", false), ("1", true))
+  expect (open_tab("/?tilt={tilt}").count(css(pale_numerals)) > 0) == has_pale
+}
+
+// Each of these lines comes near enough to the rim at midwinter for its numeral to go in the ring.
+test "a numeral by its hour's midwinter goes by the ink that meets the rim under it, if any does" {
+  (query, numeral, is_pale) = each(
+    // These loops turn 8 mm short of the rim.
+    ("days=0.5&tilt=40&stretch=0.07&perihelion=90&latitude=-30&pin=151", "XI", false),
+    ("days=0.5&tilt=40&stretch=0.07&perihelion=90&latitude=-30&pin=151", "XIII", false),
+    // These two are mirror images, and go on to the rim in opposite inks.
+    ("days=6&tilt=47&stretch=0.4&perihelion=90&latitude=19&pin=140", "X", true),
+    ("days=6&tilt=47&stretch=0.4&perihelion=90&latitude=19&pin=140", "XIV", false),
+    // The last cut spans midwinter, and is pale all the way to the rim.
+    ("days=40&tilt=40&stretch=0.14&perihelion=271&latitude=8&pin=119", "VIII", true),
+  )
+  tab = open_tab("/?{query}")
+  expect tab.texts(css(if is_pale { pale_numerals } else { dark_numerals })).has(numeral)
 }
 
 test "each month's badge is on that month's curve" {

@@ -16,6 +16,9 @@ pub fn open_design(design: Design) -> BrowserTab {
   open_tab("/?{Setting.all.map(setting => "{setting.name}={design.get(setting)}").join("&")}")
 }
 
+pub const pale_numerals = `.numeral[fill="#96621f"][font-style="italic"]`
+pub const dark_numerals = `.numeral[fill="#35220d"][font-style="normal"]`
+
 // Each stroke of the pen, as its points.
 pub fn strokes(path: Text?) -> List<List<Point>> {
   text = path else panic("the path has no data")
