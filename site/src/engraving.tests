@@ -21,11 +21,11 @@ test "the tally for a plain world's equator matches one worked out by hand" {
 test "Mercury's spell is ornamented at noon, but not at midnight or on the horizon" {
   at_noon = Engraving(Dial { world: mercury, latitude: 45.0 }, 24).reversals
   expect at_noon.size == 2
-  [place] = at_noon.filter_map(reversal => reversal.ornament()) else panic("one should be seen")
+  [place] = at_noon.filter_map(reversal => reversal.ornament) else panic("one should be seen")
   expect place.distance_to(Point { x: 0.0, y: -10.0 }) < 0.01
 
   at_dusk = Engraving(Dial { world: mercury, latitude: 45.0, longitude: 90.0 }, 24).reversals
-  expect at_dusk.size == 2 and at_dusk.all(reversal => reversal.ornament() is none)
+  expect at_dusk.size == 2 and at_dusk.all(reversal => reversal.ornament is none)
 }
 
 test "a short pin and many hours lose labels, and then lines" {

@@ -86,7 +86,7 @@ fn expect_hours(tab: BrowserTab, design: Design, lines: [HourLine]) {
 }
 
 fn expect_spells(tab: BrowserTab, reversals: [Reversal]) {
-  seen = reversals.filter(reversal => reversal.ornament() is not none)
+  seen = reversals.filter(reversal => reversal.ornament is not none)
   (serpents, reds) = (each_with_class(tab, "serpent"), each_with_class(tab, "backward"))
   expect serpents.size == seen.size and reds.size == seen.size
 
@@ -94,7 +94,7 @@ fn expect_spells(tab: BrowserTab, reversals: [Reversal]) {
   for at, reversal in seen {
     expect_drawn(tab, reds[at], reversal.curve.segments())
     place = place_of(tab.attribute(css(serpents[at]), "transform"))
-    expect reversal.ornament() is some(mark) and place.distance_to(mark) < 0.1
+    expect reversal.ornament is some(mark) and place.distance_to(mark) < 0.1
 
     samples = reversal.curve.samples
     turns += [samples[0], samples[samples.size - 1]].filter_map(sample => sample.mark()?.point)

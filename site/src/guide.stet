@@ -40,7 +40,7 @@ pub view Legend() {
           />
         </Key>
       }
-      if workshop.engraved.reversals.any(reversal => reversal.ornament() is not none) {
+      if workshop.engraved.reversals.any(reversal => reversal.ornament is not none) {
         <Key meaning="The sun moving backward">
           <g transform="scale(0.22)"><Serpent/></g>
           <path d="M-15,0H15" stroke={inks.red} stroke-width="2.5"/>

@@ -90,7 +90,7 @@ pub view CompassRose() {
   </g>
 }
 
-// A serpent that bites its own tail, 36 in radius.
+// A serpent that bites its own tail. It has to fit `serpent_width`, in reversal.stet.
 pub view Serpent() {
   <g
     transform="rotate(180) scale(1.2)"

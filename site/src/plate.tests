@@ -1,5 +1,5 @@
 // These read the drawing back, and compare it with figures that were worked out by hand.
-import test_tabs { css, open_tab }
+import test_tabs { css, open_tab, wait }
 import ./point { Point, center }
 import ./read_back { dark_numerals, pale_numerals, place_of, strokes }
 
@@ -53,6 +53,30 @@ test "the red stretch runs from east to west, through the serpent" {
 
   // At midwinter noon the sun is 32° up, and the pin is at 90 sin 56°.
   expect tab.attribute(css(".plate .serpent"), "transform")?.ends_with("0.0 -181.4)") == true
+}
+
+test "a serpent that would lie on an earlier one moves along its own red stretch" {
+  tab = open_tab("/?days=0.5&tilt=85&stretch=0.7&perihelion=100&latitude=50&pin=100&hours=96")
+  expect tab.texts(css(".spell.seen .when"))[0] == "Day 1, 47:09 to 48:31"
+  expect tab.count(css(".plate .serpent")) == 2
+
+  serpents = [".marks > :nth-child(1 of .serpent)", ".marks > :nth-child(2 of .serpent)"]
+  places = serpents.map(serpent => place_of(tab.attribute(css(serpent), "transform")))
+  expect places[0] == Point { x: -0.6, y: 158.4 }
+  expect 88.0 <= places[0].distance_to(places[1]) < 91.0
+  for at, serpent in serpents {
+    red = points(tab.attribute(css("{serpent} + .backward"), "d"))
+    expect red.any(point => point.distance_to(places[at]) < 0.1)
+  }
+}
+
+test "a serpent is drawn as wide as the room that it's given" {
+  tab = open_tab("/")
+  tab.click("Pause the hours")
+  wait(2s)
+  millimeter = tab.bounding_box(css(".plate")).width / 1000.0
+  box = tab.bounding_box(css(".plate .serpent"))
+  expect 80.0 < box.width / millimeter <= 88.0 and 86.0 < box.height / millimeter <= 88.0
 }
 
 test "the tally of a pole's moments matches one worked out by hand" {

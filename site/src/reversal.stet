@@ -1,22 +1,23 @@
-import ./curve { Curve }
+import ./curve { Curve, Mark }
 import ./dial { Dial }
 import ./point { Point }
 import ./spells { Spell }
 import ./tracing
 
-// One backward spell, as it's seen from a dial.
-pub data Reversal { spell: Spell, curve: Curve }
+// A serpent is at most this wide, from its head to its far side. Two this far apart never touch.
+const serpent_width = 88.0
 
-// A spell has no ornament unless the plate sees some of it.
-pub fn Reversal.ornament(self) -> Point? {
-  claim (result is none) == every sample in @curve.samples { sample.fate is not :marked(_) }
-  claim if result is some(place) {
+// One backward spell, as it's seen from a dial. `ornament` is the middle of its serpent.
+pub type Reversal {
+  pub readonly spell: Spell,
+  pub readonly curve: Curve,
+  pub readonly ornament: Point?,
+}
+  // Every spell that the plate sees has a serpent, on one of its own marks, and no other has one.
+  claim (@ornament is none) == every sample in @curve.samples { sample.fate is not :marked(_) }
+  claim if @ornament is some(place) {
     any sample in @curve.samples { identical(sample.fate, :marked(place)) }
   }
-
-  marks = @curve.marks()
-  marks.get(marks.size / 2)?.point
-}
 
 // A longitude where a dial would mark some of the spell, if there is one. At any moment the tip is
 // nearest the center where the sun is highest, so that's the one place to try for each moment.
@@ -34,21 +35,41 @@ fn noon_view(dial: Dial, years: F64) -> F64? {
   if moved.fate(moved.instant_at(moved.days_at(years))) is :marked(_) { longitude } else { none }
 }
 
-// In a cycle of two years each spell comes twice, at opposite times of day.
 pub fn find_reversals(dial: Dial) -> List<Reversal> {
   claim every reversal in result { reversal.curve.is_cast_by(dial) }
 
-  yearly = spells.find(dial.world)
   var reversals = List<Reversal>()
+  for spell in spells_in_order(dial) {
+    curve = tracing.during(dial, spell)
+    ornament = serpent_place(curve.marks(), reversals.filter_map(earlier => earlier.ornament))
+    reversals.push(Reversal { spell, curve, ornament })
+  }
+
+  reversals
+}
+
+// In a cycle of two years each spell comes twice, at opposite times of day.
+fn spells_in_order(dial: Dial) -> List<Spell> {
+  yearly = spells.find(dial.world)
+  var found = List<Spell>()
   for year in 0..dial.world.cycle_years() {
     for first in yearly {
-      spell = Spell { start: first.start + F64(year), end: first.end + F64(year) }
-      reversals.push(Reversal { spell, curve: tracing.during(dial, spell) })
+      found.push(Spell { start: first.start + F64(year), end: first.end + F64(year) })
     }
   }
 
-  reversals.sort_by(
-    reversal => dial.days_at(reversal.spell.start).floor_mod(F64(dial.world.cycle_days()))
-  )
-  reversals
+  found.sorted_by(spell => dial.days_at(spell.start).floor_mod(F64(dial.world.cycle_days())))
+}
+
+// A serpent rings the middle mark, unless that's crowded and another is clear of the places taken.
+fn serpent_place(marks: [Mark], taken: [Point]) -> Point? {
+  usual = (try marks.get(marks.size / 2)).point
+  if is_clear(usual, taken) { return usual }
+
+  clear = marks.filter(mark => is_clear(mark.point, taken))
+  clear.min_by(mark => mark.point.distance_to(usual))?.point else usual
+}
+
+fn is_clear(place: Point, taken: [Point]) -> Bool {
+  taken.all(other => place.distance_to(other) >= serpent_width)
 }

@@ -1,3 +1,4 @@
+import ./instant { Instant }
 import ./world { World }
 
 test "a spell that comes at 18:00 is seen at noon from 90° west, unless it's in the polar night" {
@@ -34,6 +35,46 @@ test "a spell has a viewpoint if any longitude sees it, and is seen from there" 
           expect not is_seen_from(dial, longitude, reversal.spell)
         }
       }
+    }
+  }
+}
+
+fn marks_at(xs: [F64]) -> List<Mark> {
+  xs.map(x => Mark { instant: Instant(0.0, 0.0), point: Point { x, y: 0.0 } })
+}
+
+fn place_among(taken: [F64]) -> F64? {
+  marks = marks_at([-120.0, -90.0, -30.0, 0.0, 30.0, 100.0, 130.0])
+  serpent_place(marks, taken.map(x => Point { x, y: 0.0 }))?.x
+}
+
+test "a crowded serpent moves to the nearest clear mark, and stays if there's none" {
+  expect place_among([]) == 0.0 and place_among([88.0]) == 0.0
+  expect place_among([87.0]) == -30.0
+  expect place_among([0.0]) == -90.0 and place_among([-10.0]) == 100.0
+  expect place_among([0.0, -170.0]) == 100.0
+  expect place_among([-70.0, 70.0]) == 0.0
+  expect serpent_place([], []) is none
+}
+
+// A steep tilt brings a spell at each solstice, so there are more serpents to collide.
+test "on any slow world, a serpent moves only to get clear, and no farther than it has to" (
+  drawn: Dial,
+  half_days: FewHalfDays,
+) {
+  set_time_limit(120s)
+  world = World { ..drawn.world, half_days, tilt: each(drawn.world.tilt, 85.0) }
+  for latitude in -90..=90 by 15 {
+    var earlier = List<Point>()
+    for reversal in find_reversals(Dial { ..drawn, world, latitude: F64(latitude) }) {
+      points = reversal.curve.marks().map(mark => mark.point)
+      expect (reversal.ornament is none) == points.is_empty()
+      place = reversal.ornament else continue
+      usual = points[points.size / 2]
+      clear = points.filter(point => not earlier.any(other => point.distance_to(other) < 88.0))
+      expect if clear.is_empty() { place == usual } else { clear.has(place) }
+      expect clear.all(point => point.distance_to(usual) >= place.distance_to(usual))
+      earlier.push(place)
     }
   }
 }

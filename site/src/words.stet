@@ -86,7 +86,7 @@ fn clock_at(design: Design, years: F64) -> Text {
 
 pub fn spell_story(world: World, reversal: Reversal) -> Text {
   retreat = reversal.spell.retreat(world)
-  ending = if reversal.ornament() is not none {
+  ending = if reversal.ornament is not none {
     ". A serpent marks the place."
   } else if reversal.curve.samples.all(sample => sample.fate is :dark) {
     ", but it's night here."
