@@ -51,6 +51,7 @@ pub fn Engraving.new(dial: Dial, hours_in_day: Hours) -> Engraving {
   claim if result.trail is some(curve) { curve.is_cast_by(dial) }
 
   claim are_numerals_apart(result.hours) and is_thinned_only_where_crowded(result.hours)
+  claim every line in result.hours { line.has_own_ink(dial) }
   claim result.months.size == months_in_year
   claim every line in result.months { dial.world.tilt >= 1.0 or line.badge is none }
 
@@ -114,6 +115,7 @@ fn trace_hours(dial: Dial, count: Hours) -> List<Curve> {
 fn hour_lines(dial: Dial, curves: [Curve]) -> List<HourLine> {
   claim every line in result { identical(some(line.curve), curves.get(line.hour - 1)) }
   claim are_numerals_apart(result) and is_thinned_only_where_crowded(result)
+  claim every line in result { line.has_own_ink(dial) }
 
   // No hour that has a mark is dropped, except by thinning.
   claim every hour in 1..=curves.size {
@@ -208,6 +210,10 @@ fn month_lines(dial: Dial, take taken: List<Frame>) -> List<MonthLine> {
 spec fn MonthLine.is_badge_on_a_mark(self) -> Bool {
   place = @badge else return true
   any sample in @curve.samples { identical(sample.fate, :marked(place)) }
+}
+
+spec fn HourLine.has_own_ink(self, dial: Dial) -> Bool {
+  @is_numeral_pale == @numeral.is_pale(dial, @curve)
 }
 
 spec fn are_numerals_apart(lines: [HourLine]) -> Bool {

@@ -41,19 +41,43 @@ fn winterward(dial: Dial, place: Point) -> F64 {
 
 // An hour can meet the rim on either half of its loop, so the numeral takes that half's ink.
 pub fn Numeral.is_pale(self, dial: Dial, curve: Curve) -> Bool {
+  claim result
+    == (dial.world.tilt >= 1.0 and @end_under(curve) is some(end) and not end.cut.is_climbing(dial))
+
+  // Nobody looks for a pale line under a numeral, and finds none.
+  claim if result {
+    any end in curve.ends() { @is_over(end) and not end.cut.is_climbing(dial) }
+  }
+
   dial.world.has_seasons() and @end_under(curve) is some(end) and not end.cut.is_climbing(dial)
 }
 
 // Where the curve meets the rim under this numeral, or the nearest such place if there are several.
-// There's none for a numeral in the field, or for one in the ring whose line turns short of the
-// rim.
+// There's none if the numeral is in the field, or if its line turns back short of the rim.
 fn Numeral.end_under(self, curve: Curve) -> End? {
+  claim (result is none) == every end in curve.ends() { not @is_over(end) }
+  claim if result is some(found) {
+    @is_over(found) and any end in curve.ends() { identical(end, found) }
+  }
+
+  claim if result is some(found) {
+    every end in curve.ends() { not (@is_over(end) and @offset_of(end) < @offset_of(found)) }
+  }
+
   if @middle.distance_to(center) <= field_radius { return none }
 
   foot = Point.polar(field_radius, center.bearing_to(@middle))
   curve.ends()
     .filter(end => end.point.distance_to(foot) <= @width() / 2.0)
     .min_by(end => end.point.distance_to(foot))
+}
+
+spec fn Numeral.is_over(self, end: End) -> Bool {
+  not (@middle.distance_to(center) <= field_radius) and @offset_of(end) <= @width() / 2.0
+}
+
+spec fn Numeral.offset_of(self, end: End) -> F64 {
+  end.point.distance_to(Point.polar(field_radius, center.bearing_to(@middle)))
 }
 
 fn Numeral.width(self) -> F64 {

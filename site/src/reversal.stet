@@ -38,6 +38,13 @@ fn noon_view(dial: Dial, years: F64) -> F64? {
 pub fn find_reversals(dial: Dial) -> List<Reversal> {
   claim every reversal in result { reversal.curve.is_cast_by(dial) }
 
+  // A serpent lies on an earlier one only if it would at every one of its marks.
+  claim every at, reversal in result {
+    if reversal.ornament is some(place) and is_on_a_serpent(place, result[..at]) {
+      every mark in reversal.curve.marks() { is_on_a_serpent(mark.point, result[..at]) }
+    }
+  }
+
   var reversals = List<Reversal>()
   for spell in spells_in_order(dial) {
     curve = tracing.during(dial, spell)
@@ -63,6 +70,22 @@ fn spells_in_order(dial: Dial) -> List<Spell> {
 
 // A serpent rings the middle mark, unless that's crowded and another is clear of the places taken.
 fn serpent_place(marks: [Mark], taken: [Point]) -> Point? {
+  claim (result is none) == marks.is_empty()
+  claim if result is some(place) {
+    (any mark in marks { identical(mark.point, place) })
+      and (is_clear(place, taken) or every mark in marks { not is_clear(mark.point, taken) })
+  }
+
+  // It moves only if it has to and that helps, and then no farther than it has to.
+  claim if result is some(place) {
+    middle = marks[marks.size / 2].point
+    identical(place, middle)
+      or (not is_clear(middle, taken) and is_clear(place, taken) and every mark in marks {
+        not (is_clear(mark.point, taken)
+          and mark.point.distance_to(middle) < place.distance_to(middle))
+      })
+  }
+
   usual = (try marks.get(marks.size / 2)).point
   if is_clear(usual, taken) { return usual }
 
@@ -72,4 +95,10 @@ fn serpent_place(marks: [Mark], taken: [Point]) -> Point? {
 
 fn is_clear(place: Point, taken: [Point]) -> Bool {
   taken.all(other => place.distance_to(other) >= serpent_width)
+}
+
+spec fn is_on_a_serpent(place: Point, reversals: [Reversal]) -> Bool {
+  any reversal in reversals {
+    reversal.ornament is some(other) and not (place.distance_to(other) >= serpent_width)
+  }
 }
