@@ -21,7 +21,7 @@ pub view Legend() {
         <path d="M-15,0H15" stroke={inks.pale_ink} stroke-width="2"/>
       </Key>
       if workshop.engraved.hours.any(line => line.detail == :labeled and line.is_numeral_pale) {
-        <Key meaning="A pale, italic numeral stands at its hour's summer-to-winter half">
+        <Key meaning="A pale, italic numeral stands where its hour's summer-to-winter half meets the rim">
           <text class="pale-numeral" y="6" fill={inks.pale_ink}>"IV"</text>
         </Key>
       }
