@@ -33,7 +33,7 @@ To see an example, add its query to the page's address.
 The proofs cover calls that return, and reach as far as the laid-out plate and the pen's moves. None covers a view.
 
 **Marks are made only when the sun lights the plate.**
-- Proved: A moment is dark just when the sun isn't above the horizon. Every hour, month, solstice, spell and green path on a plate comes from that dial's own shadow, so its marks, and both ends of its cuts, are in sunlight and inside the rim. A month's badge is on one of its marks. A spell gets a place for its serpent just when one of its moments is marked, and the place is such a mark.
+- Proved: A moment is dark just when the sun isn't above the horizon. Every hour, month, solstice, spell and green path on a plate comes from that dial's own shadow, so its marks, and both ends of its cuts, are in sunlight and inside the rim. A month's badge is on one of its marks.
 - Only tested: Where the sun stands, where its shadow falls, and that a tip inside the rim is always marked. The tests use almanac figures and cases worked by hand. They also check that a sun exactly on the horizon is dark.
 
 **Curves break across darkness.**
@@ -48,7 +48,19 @@ The proofs cover calls that return, and reach as far as the laid-out plate and t
 - Proved: Thinning takes an hour's label just when a more important label that stays is in its way. It takes the line too just when a more important line that stays also runs beside it. On the finished plate, only thinning drops an hour that has a mark, an hour is thinned only if a numeral that stays is in its way, and no two numerals that stay have boxes that overlap. Looking up an hour's line, as the glow does, never finds one that was thinned out.
 - Only tested: Ranking the hours, estimating a box from its letters, that boxes which are apart aren't taken to overlap, and measuring whether two lines run together. That's measured at each mark of the line that would go. It's also only tested that the finished plate loses a line only beside one that stays.
 
-**The page draws what was laid out.** That's only tested. For the presets and for generated designs, the tests read back every line, numeral, serpent and star in the field, and compare them with the layout. On a crowded plate, they read back the glow at each hour.
+**A numeral is pale just when it stands at the rim on the pale half of its own hour, with at least 1° of tilt.**
+- Proved: On the finished plate, a numeral is pale just when the tilt is at least 1°, it's in the ring, and the nearest end of its own line that's under it belongs to a pale cut. Under 1°, all 12 months are there and none has a badge.
+- Only tested: Finding a line's ends, that they're at the rim, and which half of the year a cut is in. The tests compare the inks with a plain model on generated dials. It's also only tested that months get their badges from 1° up.
+
+**The page never points to a green path that isn't on the plate.**
+- Proved: The answer that the note and the legend both go by says that the green path is on the plate just when it has a mark. It says that the tip never lands just when that path has no mark, and the tally has one.
+- Only tested: That the note and the legend follow that answer, and that a path with a mark is drawn.
+
+**Every spell that the plate sees keeps its serpent, on one of its own marks.**
+- Proved: A spell gets a place for its serpent just when one of its moments is marked, and the place is such a mark. It's within 88 mm of an earlier serpent only if each of its marks is within 88 mm of one. The search for a place leaves the middle mark only if that's crowded, and then takes the nearest clear one.
+- Only tested: That a drawn serpent is no taller or wider than 88 mm, that the spells are listed in order, and that only earlier serpents make one move.
+
+**The page draws what was laid out.** That's only tested. For the presets and for generated designs, the tests read back every line, numeral, serpent and star in the field, and each numeral's ink, and compare them with the layout. On a crowded plate, they read back the glow at each hour.
 
 Finding the backward spells is only tested, against Mercury's and against a plain model that watches which way the sun moves. So is everything that the page says, and that a spell which the plate doesn't see has a "Go to" button just when another longitude does.
 
