@@ -22,8 +22,23 @@ To see an example, add its query to the page's address.
 - **A dark sun whose depth rounds to 0° is said to be on the horizon.** The moment is still dark.
 - **Serpents make way for each other.** A serpent rings the middle mark of its red stretch. If one from earlier in the list of spells is within a serpent's width, 88 mm, it moves to the nearest of its own marks that's clear of all those. If there's none, it stays.
 
+## The almanac of daylight
+
+"Daylight", under the Clock and Day sliders, says when the sun rises and sets at this dial's own longitude, for every day on the Day slider. At `?longitude=90` the sun sets, and then comes back up in the southwest.
+
+- **It goes by the clock's whole minutes,** in the planet's own hours. Each is on the plate, off the plate or dark, as the page shows with the sliders set to it. They aren't among the tally's moments.
+- **A sunrise is a lit minute after a dark one,** and a sunset is a dark minute after a lit one. Time runs on through midnight, and the last day runs into day 1.
+- **The day that's showing lists all its sunrises and sunsets,** each with its compass point, and in red if the sun is moving backward. A day with none gives the next, if there ever is one. Every day has its time on the plate, off the plate and dark.
+- **The records** are the count of sunrises, the longest daylight and the longest night. A tie goes to the one that begins first, from day 1 at 00:00. A sun that never rises or never sets has no records.
+- **The chart** has the clock across and the days down, in the tally's colors. A red line marks each backward spell, and a ring follows the present moment.
+- **Its buttons, and a click on the chart, pause on that day and minute.** They don't change the address.
+- **It catches up within a second of a change of design,** and is marked as out of date until it has.
+
+Two rules must hold. The almanac never disagrees with the shadow: it counts each minute once, as what the page shows at that minute. And sunrises and sunsets take turns all the way round, with none missed or listed twice.
+
 ## Limits
 
+- **What comes and goes between two minutes isn't seen by the almanac,** whether it's a glimpse of the sun, a moment of dark or a backward spell.
 - **The slightest spells may be missed.** `?days=6&tilt=81&stretch=0.102&perihelion=202` says that the sun never turns back, though it does, by under a ten-thousandth of a degree.
 - **Lines are compared at their marks.** They run together if they're within 14 mm at each one. With 96 hours and the shortest pin, a line that goes can be nearly 16 mm away between marks.
 - **A motto is sized by its count of letters,** so more than about 30 emoji run off the ends of the band.
