@@ -1,6 +1,8 @@
 // All that someone can choose about a sundial.
-import ./dial { Dial }
+import ./dial { Dial, Fate }
 import ./engraving { Hours }
+import ./instant { Instant }
+import ./sky { Sun }
 
 pub data Design { dial: Dial, hours: Hours = 24 }
 
@@ -44,6 +46,29 @@ pub fn Design.set(edit self, setting: Setting, wanted: F64) {
     :longitude => @dial.longitude = value
     :pin => @dial.pin_height = value.to_int_clamped()
     :hours => @hours = value.to_int_clamped()
+  }
+}
+
+pub type Light = on_plate | off_plate | dark
+
+// The whole minutes that the Day and Clock sliders can show are numbered from 0, which is day 1 at
+// 00:00, on through every day.
+pub fn Design.minutes_in_day(self) -> Int { 60 * @hours }
+pub fn Design.minutes_in_cycle(self) -> Int { @dial.world.cycle_days() * @minutes_in_day() }
+
+// This rounds just as playback does when the sliders are set to that minute.
+pub fn Design.instant_of(self, minute: Int) -> Instant {
+  length = @minutes_in_day()
+  @dial.instant_at(F64(minute / length) + F64(minute % length) / F64(length))
+}
+
+pub fn Design.sun_at(self, minute: Int) -> Sun { @dial.sun(@instant_of(minute)) }
+
+pub fn light_of(fate: Fate) -> Light {
+  match fate {
+    :marked(_) => :on_plate
+    :off_plate => :off_plate
+    :dark => :dark
   }
 }
 

@@ -34,7 +34,10 @@ pub fn Dial.fate(self, instant: Instant) -> Fate {
   claim (result is not :dark) == (@sun(instant).up > 0.0)
   claim if result is :marked(point) { point.distance_to(center) <= field_radius }
 
-  sun = @sun(instant)
+  @fate_under(@sun(instant))
+}
+
+pub fn Dial.fate_under(self, sun: Sun) -> Fate {
   if not (sun.up > 0.0) { return :dark }
 
   foot = @pin_foot()

@@ -1,7 +1,7 @@
 // Helpers for the tests that open a design and read its drawing back.
 import test_tabs { BrowserTab, css, open_tab }
 import ./curve { Segment }
-import ./design { Design, Setting }
+import ./design { Design, Light, Setting }
 import ./point { Point }
 
 // The nearest design that the sliders can make, which is the one that the page will show.
@@ -14,6 +14,17 @@ pub fn on_sliders(wanted: Design) -> Design {
 
 pub fn open_design(design: Design) -> BrowserTab {
   open_tab("/?{Setting.all.map(setting => "{setting.name}={design.get(setting)}").join("&")}")
+}
+
+// What the shadow does at one minute of the cycle, worked out by itself.
+pub fn light_at(design: Design, minute: Int) -> Light {
+  length = 60 * design.hours
+  days = F64(minute / length) + F64(minute % length) / F64(length)
+  match design.dial.fate(design.dial.instant_at(days)) {
+    :marked(_) => :on_plate
+    :off_plate => :off_plate
+    :dark => :dark
+  }
 }
 
 pub const pale_numerals = `.numeral[fill="#96621f"][font-style="italic"]`
