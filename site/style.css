@@ -79,6 +79,18 @@ button[aria-pressed="true"], button.primary { color: #20160a; background: var(--
 .time-bar > div { display: grid; flex: 1 1 240px; grid-template-columns: auto 1fr; gap: 10px; align-items: center }
 .year-start { flex-basis: 100%; margin: 0; text-align: center }
 
+.daylight { margin-top: 18px }
+.daylight > header { position: relative }
+.catching-up { position: absolute; inset: 0 0 auto auto }
+.daylight[aria-busy="true"] .pages { opacity: 0.35 }
+.daylight .pages { display: flex; flex-wrap: wrap; gap: 14px 28px }
+.daylight h3 { margin: 0; font-size: 18px; font-weight: 400; color: var(--gold) }
+.daylight p { margin: 0 }
+.daylight button { justify-content: start; height: auto; padding-block: 4px; text-align: start; white-space: normal }
+.daylight button.is-backward { color: var(--backward); border-color: currentColor }
+.today, .records, .crossings { display: grid; gap: 6px; align-content: start }
+.today, .records { flex: 1 1 260px }
+
 .faint { color: var(--faint) }
 
 .orrery { display: grid; grid-template-columns: 110px 1fr; gap: 14px; align-items: center }
@@ -102,10 +114,12 @@ button[aria-pressed="true"], button.primary { color: #20160a; background: var(--
 .is-dark { --share: #5163a8 }
 .shares { display: flex; height: 8px; overflow: hidden; border-radius: 4px }
 .shares div { background: var(--share) }
-.tally { display: flex; justify-content: space-between; margin: 0 }
-.tally div { padding-inline-start: 8px; border-inline-start: 3px solid var(--share) }
-.tally dt { font-size: 12px; color: var(--faint) }
+.tally, .times { display: flex; justify-content: space-between; margin: 0 }
+.tally div, .times div { padding-inline-start: 8px; border-inline-start: 3px solid var(--share) }
+.tally dt, .times dt { font-size: 12px; color: var(--faint) }
 .tally dd { margin: 0; font: 20px var(--font-heading) }
+.times dd { margin: 0; font-variant-numeric: tabular-nums }
+.times div { flex: 1 }
 
 .bare-plate {
   position: absolute;

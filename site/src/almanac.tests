@@ -1,6 +1,7 @@
 import ./dial { Dial }
 import ./presets { Preset }
 import ./read_back { light_at, on_sliders }
+import ./words
 import ./world { World }
 
 // A plain model, which tries every minute and walks from each sunrise or sunset to the next.
@@ -69,4 +70,17 @@ test "the first minute of all is a sunrise or a sunset if the last one differs f
     Run { start: 0, end: 5, light: :dark },
     Run { start: 5, end: 9, light: :on_plate },
   ]) == [Crossing { minute: 0, is_sunrise: false }, Crossing { minute: 5, is_sunrise: true }]
+}
+
+// No design is known to give this, since a summer with no night brings a winter with no day.
+test "a sun that never sets has no records, and the page says why" {
+  design = Preset.mercury.design()
+  runs = [
+    Run { start: 0, end: 700, light: :off_plate },
+    Run { start: 700, end: 1440, light: :on_plate },
+  ]
+  almanac = Almanac { design, runs, crossings: crossings_in(runs), spells: [] }
+  expect words.sunrise_count(almanac) == "The sun never sets."
+  expect almanac.longest(true) is none and almanac.longest(false) is none
+  expect almanac.next_after(0) is none
 }

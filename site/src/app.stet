@@ -3,6 +3,7 @@ import extra/zoomable { Zoomable }
 import widgets/toasts
 import widgets/tooltips
 import ./controls { Presets, Settings }
+import ./daylight { Daylight }
 import ./guide { Account, Legend }
 import ./keepsake { Keepsake }
 import ./orrery { Orrery }
@@ -21,7 +22,7 @@ view Page() {
       <p class="faint">"Invent a planet, and grow the dial its sun needs."</p>
       <Presets/>
     </header>
-    <div class="stage"><Sundial/><TimeBar/></div>
+    <div class="stage"><Sundial/><TimeBar/><Daylight/></div>
     <div class="settings"><Settings/><Keepsake/></div>
     <div class="almanac"><Orrery/><SpellList/><Legend/><Account/></div>
     <tooltips.Tooltips/>

@@ -33,6 +33,13 @@ pub fn go_to_minute(chosen: Int) {
   @day_part = F64(chosen) / F64(60 * workshop.hours)
 }
 
+// The minute is counted from day 1 at 00:00.
+pub fn pause_at(chosen: Int) {
+  length = workshop.current.minutes_in_day()
+  go_to_day(chosen / length)
+  go_to_minute(chosen % length)
+}
+
 pub fn play_from(days: F64) {
   @pace = :hours
   move_to(days)

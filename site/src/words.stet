@@ -1,4 +1,5 @@
 // Puts the dial's numbers into words.
+import ./almanac { Almanac, Crossing, Span }
 import ./design { Design, Setting }
 import ./dial { Dial, Fate }
 import ./engraving { OwnPath }
@@ -117,6 +118,39 @@ pub fn thinning_report(hours: [Detail]) -> Text {
   lines = hours.count(detail => detail != :left_out).with_noun("line", "lines")
   "{hours.size} hours reach the plate, with room for {lines} and {labeled.with_noun("numeral", "numerals")}."
 }
+
+pub fn crossing(almanac: Almanac, event: Crossing) -> Text {
+  (design, minute) = (almanac.design, event.minute)
+  name = if event.is_sunrise { "Sunrise" } else { "Sunset" }
+  ending = if almanac.is_backward_at(minute) { ", moving backward" } else { "" }
+  "{name} {clock(minute % design.minutes_in_day())}, {compass_point(design.sun_at(minute))}{ending}"
+}
+
+pub fn next_crossing(design: Design, event: Crossing) -> Text {
+  "Next {if event.is_sunrise { "sunrise" } else { "sunset" }}: {day_and_clock(design, event.minute)}"
+}
+
+pub fn sunrise_count(almanac: Almanac) -> Text {
+  if almanac.sunrises() > 0 {
+    "{almanac.sunrises().with_noun("sunrise")} in {almanac.days().with_noun("day")}"
+  } else if almanac.minutes_in_all(:dark) > 0 {
+    "The sun never rises."
+  } else {
+    "The sun never sets."
+  }
+}
+
+pub fn longest(design: Design, span: Span, is_lit: Bool) -> Text {
+  (days, rest) = (span.length / design.minutes_in_day(), span.length % design.minutes_in_day())
+  length = if days == 0 { duration(rest) } else { "{days.with_noun("day")} {duration(rest)}" }
+  "Longest {if is_lit { "daylight" } else { "night" }}: {length}, from {day_and_clock(design, span.start)}"
+}
+
+fn day_and_clock(design: Design, minute: Int) -> Text {
+  "day {minute / design.minutes_in_day() + 1} at {clock(minute % design.minutes_in_day())}"
+}
+
+pub fn duration(minutes: Int) -> Text { "{minutes / 60} h {(minutes % 60).zero_pad(2)} min" }
 
 pub fn clock(minute: Int) -> Text { "{(minute / 60).zero_pad(2)}:{(minute % 60).zero_pad(2)}" }
 
