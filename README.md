@@ -30,7 +30,7 @@ To see an example, add its query to the page's address.
 - **A sunrise is a lit minute after a dark one,** and a sunset is a dark minute after a lit one. Time runs on through midnight, and the last day runs into day 1.
 - **The day that's showing lists all its sunrises and sunsets,** each with its compass point, and in red if the sun is moving backward. A day with none gives the next, if there ever is one. Every day has its time on the plate, off the plate and dark.
 - **The records** are the count of sunrises, the longest daylight and the longest night. A tie goes to the one that begins first, from day 1 at 00:00. A sun that never rises or never sets has no records.
-- **The chart** has the clock across and the days down, in the tally's colors. A red line marks each backward spell, and a ring follows the present moment.
+- **The chart** has the clock across and the days down, in the tally's colors. A red line marks each backward spell, and a dot follows the present moment.
 - **Its buttons, and a click on the chart, pause on that day and minute.** They don't change the address.
 - **It catches up within a second of a change of design,** and is marked as out of date until it has.
 

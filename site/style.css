@@ -8,6 +8,7 @@
   --faint: #a9b0c6;
   --line: #2c3657;
   --backward: #ff7a85;
+  --spell-ink: #e00b2b;
   --font-size: 14px;
   --font-heading: Palatino, "Palatino Linotype", "Times New Roman", serif;
 }
@@ -90,6 +91,36 @@ button[aria-pressed="true"], button.primary { color: #20160a; background: var(--
 .daylight button.is-backward { color: var(--backward); border-color: currentColor }
 .today, .records, .crossings { display: grid; gap: 6px; align-content: start }
 .today, .records { flex: 1 1 260px }
+
+.chart {
+  display: grid;
+  flex-basis: 100%;
+  grid-template: ". clock" 36px "days plot" 240px ". key" auto / 52px minmax(0, 1fr);
+  font-size: 12px;
+  color: var(--faint);
+}
+
+.clock-axis { grid-area: clock; position: relative; text-align: center }
+.clock-axis span { position: absolute; bottom: 2px; translate: -50% }
+.clock-axis span:first-of-type { translate: 0 }
+.clock-axis span:last-of-type { translate: -100% }
+.day-axis { grid-area: days; position: relative }
+.day-axis b { position: absolute; top: 50%; left: -5px; translate: 0 -50%; rotate: -90deg }
+.day-axis span { position: absolute; right: 5px; translate: 0 -50% }
+.plot { grid-area: plot; position: relative; cursor: crosshair }
+.plot svg { position: absolute; inset: 0; width: 100%; height: 100% }
+.plot path { fill: var(--share, none); shape-rendering: crispEdges }
+.spell-mark path { stroke-linecap: square; vector-effect: non-scaling-stroke }
+.spell-mark.dashed { stroke-dasharray: 1 10 }
+.spell-edge { stroke: #fff; stroke-width: 6 }
+.spell-line { stroke: var(--spell-ink); stroke-width: 4 }
+.marker-layer { overflow: visible; will-change: opacity }
+.marker { fill: #fff; stroke: #0a0f20; stroke-width: 2 }
+.chart-key { grid-area: key; display: flex; flex-wrap: wrap; gap: 2px 14px; margin: 8px 0 0; padding: 0 }
+.chart-key li { display: flex; gap: 5px; align-items: center; margin: 0 }
+.chart-key li::before { content: ""; width: 12px; height: 12px; background: var(--share) }
+.chart-key .spell-key::before { height: 6px; border: 1px solid #fff; background: var(--spell-ink) }
+.chart-key .marker-key::before { border-radius: 50%; background: #fff }
 
 .faint { color: var(--faint) }
 

@@ -1,6 +1,7 @@
-// The almanac of daylight: the day that's showing, and the records.
+// The almanac of daylight: its chart, the day that's showing, and the records.
 import worker
 import ./almanac { Almanac }
+import ./daylight_chart { DaylightChart }
 import ./design { Light }
 import ./playback
 import ./words
@@ -34,7 +35,14 @@ pub view Daylight() {
       }
     </header>
     if @latest is some(almanac) {
-      <div class="pages"><Today almanac={almanac}/><Records almanac={almanac}/></div>
+      <div class="pages">
+        <DaylightChart
+          almanac={almanac}
+          on.pick={if not @is_out_of_date { playback.pause_at(value) }}
+        />
+        <Today almanac={almanac}/>
+        <Records almanac={almanac}/>
+      </div>
     }
   </section>
 }

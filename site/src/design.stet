@@ -50,10 +50,10 @@ pub fn Design.set(edit self, setting: Setting, wanted: F64) {
 }
 
 // `share` is the class that gives it the tally's color.
-pub table Light | label: Str | share: Literal {
-  on_plate | "On the plate" | "is-marked"
-  off_plate | "Off the plate" | "is-off"
-  dark | "Dark" | "is-dark"
+pub table Light | label: Str      | share: Literal {
+  on_plate      | "On the plate"  | "is-marked"
+  off_plate     | "Off the plate" | "is-off"
+  dark          | "Dark"          | "is-dark"
 }
 
 // The whole minutes that the Day and Clock sliders can show are numbered from 0, which is day 1 at

@@ -1,6 +1,6 @@
 // Puts the dial's numbers into words.
 import ./almanac { Almanac, Crossing, Span }
-import ./design { Design, Setting }
+import ./design { Design, Light, Setting }
 import ./dial { Dial, Fate }
 import ./engraving { OwnPath }
 import ./reversal { Reversal }
@@ -144,6 +144,19 @@ pub fn longest(design: Design, span: Span, is_lit: Bool) -> Text {
   (days, rest) = (span.length / design.minutes_in_day(), span.length % design.minutes_in_day())
   length = if days == 0 { duration(rest) } else { "{days.with_noun("day")} {duration(rest)}" }
   "Longest {if is_lit { "daylight" } else { "night" }}: {length}, from {day_and_clock(design, span.start)}"
+}
+
+pub fn chart_description(almanac: Almanac) -> Text {
+  total = F64(almanac.design.minutes_in_cycle())
+  shares = Light.all.map(
+    light => "{brief(100.0 * F64(almanac.minutes_in_all(light)) / total, 1)}% {light.label.lower_ascii()}"
+  )
+  spell_count = almanac.backward_spans().size
+  [
+    "A chart of daylight, with the clock's {almanac.design.hours} hours across and {almanac.days().with_noun("day")} down.",
+    "Its minutes are {shares.join(", ")}.",
+    "It shows {almanac.sunrises().with_noun("sunrise")} and {spell_count.with_noun("backward spell")}.",
+  ].join(" ")
 }
 
 fn day_and_clock(design: Design, minute: Int) -> Text {
