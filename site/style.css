@@ -80,14 +80,15 @@ button[aria-pressed="true"], button.primary { color: #20160a; background: var(--
 .time-bar > div { display: grid; flex: 1 1 240px; grid-template-columns: auto 1fr; gap: 10px; align-items: center }
 .year-start { flex-basis: 100%; margin: 0; text-align: center }
 
-.daylight { margin-top: 18px }
+/* When its height changes, the browser should hold still the slider that's being dragged. */
+.daylight { margin-top: 18px; overflow-anchor: none }
 .daylight > header { position: relative }
 .catching-up { position: absolute; inset: 0 0 auto auto }
 .daylight[aria-busy="true"] .pages { opacity: 0.35 }
 .daylight .pages { display: flex; flex-wrap: wrap; gap: 14px 28px }
 .daylight h3 { margin: 0; font-size: 18px; font-weight: 400; color: var(--gold) }
-.daylight p { margin: 0 }
-.daylight button { justify-content: start; height: auto; padding-block: 4px; text-align: start; white-space: normal }
+.daylight p { align-self: center; margin: 0 }
+.daylight button { align-items: center; justify-content: start; height: auto; padding-block: 4px; text-align: start; white-space: normal }
 .daylight button.is-backward { color: var(--backward); border-color: currentColor }
 .today, .records, .crossings { display: grid; gap: 6px; align-content: start }
 .today, .records { flex: 1 1 260px }
@@ -111,7 +112,7 @@ button[aria-pressed="true"], button.primary { color: #20160a; background: var(--
 .plot svg { position: absolute; inset: 0; width: 100%; height: 100% }
 .plot path { fill: var(--share, none); shape-rendering: crispEdges }
 .spell-mark path { stroke-linecap: square; vector-effect: non-scaling-stroke }
-.spell-mark.dashed { stroke-dasharray: 1 10 }
+.spell-mark.dashed { stroke-dasharray: 1 13 }
 .spell-edge { stroke: #fff; stroke-width: 6 }
 .spell-line { stroke: var(--spell-ink); stroke-width: 4 }
 .marker-layer { overflow: visible; will-change: opacity }
@@ -160,6 +161,11 @@ button[aria-pressed="true"], button.primary { color: #20160a; background: var(--
   border-radius: 8px;
   text-align: center;
   background: #13254d;
+}
+
+/* This is about Daylight's height, so the plate stays in sight until the last setting is. */
+@media (width > 1150px) {
+  .settings { padding-bottom: 720px }
 }
 
 @media (max-width: 1150px) {

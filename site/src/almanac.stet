@@ -44,6 +44,13 @@ pub fn Almanac.crossings_on(self, day: Int) -> List<Crossing> {
   @crossings.filter(crossing => day * length <= crossing.minute < (day + 1) * length)
 }
 
+pub fn Almanac.most_crossings_in_a_day(self) -> Int {
+  var counts = List.filled(@days(), 0)
+  for crossing in @crossings { counts[crossing.minute / @design.minutes_in_day()] += 1 }
+
+  counts.max() else 0
+}
+
 // The first crossing after this day, which may mean going round to the first day.
 pub fn Almanac.next_after(self, day: Int) -> Crossing? {
   midnight = (day + 1) * @design.minutes_in_day()

@@ -59,6 +59,9 @@ view Today(almanac: Almanac) {
     @crossings
   }
 
+  // The list keeps room for any day's, so that what's under it holds still as the days play.
+  live rows = max(almanac.most_crossings_in_a_day(), 2)
+
   <div class="today">
     <h3>"Day {@day + 1}"</h3>
     <dl class="times">
@@ -69,7 +72,11 @@ view Today(almanac: Almanac) {
         </div>
       }
     </dl>
-    <div class="crossings" tabindex="-1">
+    <div
+      class="crossings"
+      tabindex="-1"
+      style.grid-template-rows="repeat({@rows}, minmax(30px, auto))"
+    >
       if @crossings.is_empty() {
         <p>
           if almanac.minutes_on(@day, :dark) == 0 {

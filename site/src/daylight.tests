@@ -176,6 +176,42 @@ test "it's marked as out of date until it has caught up with the last of several
   expect tab.count(css(".catching-up")) == 0
 }
 
+test "it's under the sliders, the plate keeps its size, and nothing runs off the side" {
+  set_time_limit(120s)
+  tab = open_almanac(each("/?longitude=90&hours=96", longest_cycle))
+  for (width, height, plate) in [
+    (1920, 1080, 940.0), (1024, 768, 628.0), (390, 800, 368.0), (320, 640, 294.4),
+  ] {
+    tab.resize(width, height)
+    expect tab.bounding_box(css(".plate")).width.is_near(plate, 0.1)
+    expect not tab.overflows_horizontally(css("html"))
+    (sliders, section) = (tab.bounding_box(css(".time-bar")), tab.bounding_box(css(".daylight")))
+    expect section.x == sliders.x and 0.0 <= section.y - sliders.y - sliders.height < 50.0
+  }
+}
+
+test "in a short window, the plate stays in sight of the last setting" {
+  tab = open_almanac("/")
+  tab.resize(1366, 600)
+  tab.scroll_by(css("html"), 0.0, 220.0)
+  expect tab.bounding_box("Copy link").y < 600.0 and tab.bounding_box(css(".plate")).y >= 0.0
+}
+
+test "on a phone, the settings hold still as the day's list grows and shrinks" {
+  tab = open_almanac("/?longitude=90")
+  tab.resize(390, 800)
+  height = tab.bounding_box(css(".daylight")).height
+  tab.type("Day", "1")
+  expect listed(tab).size == 2 and tab.bounding_box(css(".daylight")).height == height
+
+  tab.focus("Day length")
+  before = tab.bounding_box("Day length").y
+  tab.type("Day length", "3")
+  wait(1s)
+  expect tab.bounding_box(css(".daylight")).height < height
+  expect tab.bounding_box("Day length").y.is_near(before, 1.0)
+}
+
 // Each button is used, and the shadow is read there and a minute before.
 test "the shadow comes and goes just where the almanac says, and takes turns all the way round" {
   set_time_limit(120s)
