@@ -1,7 +1,10 @@
 // When a dial's sun rises and sets, on every day until its sky repeats. Minutes and days are
 // numbered from 0, as in design.stet.
 import ./design { Design, Light }
-import ./runs { Run, survey }
+import ./runs {
+  Run, agree_with_shadow, are_leaps_safe, count_in, cover_once, end_of_first, minutes_between,
+  shown, survey,
+}
 import ./spells { Spell }
 
 // A sunrise is a lit minute after a dark one, and a sunset is a dark minute after a lit one.
@@ -16,6 +19,46 @@ pub type Almanac {
   pub readonly crossings: List<Crossing>,
   pub readonly spells: List<Spell>,
 }
+  // It counts each minute once, as what the page shows at that minute.
+  claim cover_once(@runs, @design.minutes_in_cycle())
+  claim if are_leaps_safe(@design) { agree_with_shadow(@runs, @design) }
+  // Sunrises and sunsets take turns all the way round, and none is missed or listed twice.
+  claim take_turns(@crossings, @design.minutes_in_cycle())
+  claim if are_leaps_safe(@design) {
+    are_all_crossings(@crossings, @design, @design.minutes_in_cycle())
+  }
+
+spec fn take_turns(crossings: [Crossing], total: Int) -> Bool {
+  alternate(crossings, total)
+    and (crossings.is_empty()
+      or crossings[0].is_sunrise != crossings[crossings.size - 1].is_sunrise)
+}
+
+// They're in order, before `end`, and each is the opposite of the one before.
+spec fn alternate(crossings: [Crossing], end: Int) -> Bool {
+  (every crossing in crossings { 0 <= crossing.minute < end }) and every at in 1..crossings.size {
+    (before, after) = (crossings[at - 1], crossings[at])
+    before.minute < after.minute and before.is_sunrise != after.is_sunrise
+  }
+}
+
+// Each is real and rightly named, and none before `end` is missing.
+spec fn are_all_crossings(crossings: [Crossing], design: Design, end: Int) -> Bool {
+  (every crossing in crossings {
+    is_crossing(design, crossing.minute)
+      and crossing.is_sunrise == (shown(design, crossing.minute) != :dark)
+  })
+    and every minute in 0..min(end, design.minutes_in_cycle()) {
+      if is_crossing(design, minute) {
+        any crossing in crossings { crossing.minute == minute }
+      }
+    }
+}
+
+spec fn is_crossing(design: Design, minute: Int) -> Bool {
+  before = if minute == 0 { design.minutes_in_cycle() - 1 } else { minute - 1 }
+  (shown(design, minute) == :dark) != (shown(design, before) == :dark)
+}
 
 pub fn Almanac.new(design: Design) -> Almanac {
   runs = survey(design)
@@ -24,8 +67,32 @@ pub fn Almanac.new(design: Design) -> Almanac {
 
 // The first run follows the last.
 fn crossings_in(runs: [Run]) -> List<Crossing> {
-  var crossings = List<Crossing>(), was_lit = runs[runs.size - 1].light != :dark
-  for run in runs {
+  proved require runs.size > 0 and cover_once(runs, runs[runs.size - 1].end)
+  spec total = runs[runs.size - 1].end
+  claim take_turns(result, total)
+  claim every design: Design {
+    if design.minutes_in_cycle() == total and agree_with_shadow(runs, design) {
+      are_all_crossings(result, design, total)
+    }
+  }
+
+  ends_lit = runs[runs.size - 1].light != :dark
+  var crossings = List<Crossing>(), was_lit = ends_lit
+  for at, run in runs {
+    invariant was_lit == if at == 0 { ends_lit } else { runs[at - 1].light != :dark }
+    invariant alternate(crossings, end_of_first(runs, at))
+    invariant if crossings.is_empty() {
+      was_lit == ends_lit
+    } else {
+      crossings[0].is_sunrise != ends_lit and crossings[crossings.size - 1].is_sunrise == was_lit
+    }
+
+    invariant every design: Design {
+      if design.minutes_in_cycle() == total and agree_with_shadow(runs, design) {
+        are_all_crossings(crossings, design, end_of_first(runs, at))
+      }
+    }
+
     is_lit = run.light != :dark
     if is_lit != was_lit {
       crossings.push(Crossing { minute: run.start, is_sunrise: is_lit })
@@ -53,11 +120,20 @@ pub fn Almanac.most_crossings_in_a_day(self) -> Int {
 
 // The first crossing after this day, which may mean going round to the first day.
 pub fn Almanac.next_after(self, day: Int) -> Crossing? {
+  claim (result is none) == @crossings.is_empty()
+  claim if result is some(next) {
+    later = @crossings.filter(crossing => crossing.minute >= (day + 1) * 60 * @design.hours)
+    next == if later.is_empty() { @crossings[0] } else { later[0] }
+  }
+
   midnight = (day + 1) * @design.minutes_in_day()
   @crossings.first_where(crossing => crossing.minute >= midnight) else try @crossings.first()
 }
 
 pub fn Almanac.minutes_on(self, day: Int, light: Light) -> Int {
+  require 0 <= day < @days()
+  claim result == count_in(@runs, day * 60 * @design.hours, (day + 1) * 60 * @design.hours, light)
+
   length = @design.minutes_in_day()
   minutes_between(@runs, day * length, (day + 1) * length, light)
 }
@@ -66,29 +142,29 @@ pub fn Almanac.minutes_in_all(self, light: Light) -> Int {
   minutes_between(@runs, 0, @design.minutes_in_cycle(), light)
 }
 
-fn minutes_between(runs: [Run], from: Int, to: Int, light: Light) -> Int {
-  var count = 0
-  for run in runs {
-    if run.light == light { count += max(min(run.end, to) - max(run.start, from), 0) }
-  }
-
-  count
-}
-
 pub fn Almanac.sunrises(self) -> Int { @crossings.count(crossing => crossing.is_sunrise) }
 
 // The longest daylight or the longest night. Of two that tie, it's the one that begins first.
 pub fn Almanac.longest(self, is_lit: Bool) -> Span? {
-  var best: Span? = none
-  for at, crossing in @crossings {
-    if crossing.is_sunrise != is_lit { continue }
-
-    span = Span { start: crossing.minute, length: @end_of(at) - crossing.minute }
-    if best is some(held) and held.length >= span.length { continue }
-    best = span
+  claim (result is none) == every crossing in @crossings { crossing.is_sunrise != is_lit }
+  claim if result is some(span) {
+    (any at in 0..@crossings.size {
+      @crossings[at] == Crossing { minute: span.start, is_sunrise: is_lit }
+        and span.start + span.length == @end_of(at)
+    })
+      and every at, other in @crossings {
+        length = @end_of(at) - other.minute
+        other.is_sunrise != is_lit
+          or length < span.length
+          or (length == span.length and span.start <= other.minute)
+      }
   }
 
-  best
+  spans = List
+    .filled_by(@crossings.size, at => at)
+    .filter(at => @crossings[at].is_sunrise == is_lit)
+    .map(at => Span { start: @crossings[at].minute, length: @end_of(at) - @crossings[at].minute })
+  spans.min_by(span => (-span.length, span.start))
 }
 
 // The minute of the crossing that follows this one, counting on into the next cycle.
