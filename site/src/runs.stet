@@ -14,6 +14,8 @@ pub fn survey(design: Design) -> List<Run> {
   while minute < total {
     invariant if minute == 0 { runs.is_empty() } else { cover_once(runs, minute) }
     invariant 0 <= minute <= total
+
+    // Each leap starts from a minute that was tried, and a safe one keeps its light.
     invariant if are_leaps_safe(design) { agree_with_shadow(runs, design) }
 
     sun = design.sun_at(minute)
@@ -72,10 +74,7 @@ proof fn counts_one_run(runs: [Run], at: Int, from: Int, to: Int, light: Light) 
     == count_in(runs, from, min(runs[at].start, to), light)
       + (if runs[at].light == light { max(to - max(runs[at].start, from), 0) } else { 0 })
 
-  if to > from and to > runs[at].start {
-    counts_one_run(runs, at, from, to - 1, light)
-    prove has_light(runs, to - 1, light) == (runs[at].light == light)
-  }
+  if to > from and to > runs[at].start { counts_one_run(runs, at, from, to - 1, light) }
 }
 
 // The minute that the first so many runs reach.
