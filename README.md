@@ -32,6 +32,7 @@ To see an example, add its query to the page's address.
 - **The records** are the count of sunrises, the longest daylight and the longest night. A tie goes to the one that begins first, from day 1 at 00:00. A sun that never rises or never sets has no records.
 - **The chart** has the clock across and the days down, in the tally's colors. A red line marks each backward spell, and a dot follows the present moment.
 - **Its buttons, and a click on the chart, pause on that day and minute.** They don't change the address.
+- **The shadow stands on the whole minute that the Clock reads,** unless the hours are playing.
 - **It catches up within a second of a change of design,** and is marked as out of date until it has.
 
 Two rules must hold. The almanac never disagrees with the shadow: it counts each minute once, as what the page shows at that minute. And sunrises and sunsets take turns all the way round, with none missed or listed twice.

@@ -235,6 +235,18 @@ test "the shadow comes and goes just where the almanac says, and takes turns all
   }
 }
 
+test "a paused shadow is on the minute that the Clock reads, even if it stopped between two" {
+  tab = open_almanac("/?days=365&tilt=0&stretch=0&latitude=0")
+  tab.type("Clock", "1078")
+  expect tab.count(css(".streak")) == 1
+
+  // That's 269.5 minutes into a day of six hours, and the sun sets at 270.
+  tab.type("Hours in a day", "6")
+  wait(1s)
+  expect moment(tab) == "day 1 at 04:30" and listed(tab)[1] == "Sunset 04:30, west"
+  expect tab.count(css(".streak")) == 0
+}
+
 test "a day's three times are what the shadow shows, with the Clock set to each minute" {
   set_time_limit(120s)
   tab = open_almanac("/?longitude=90&hours=6")

@@ -61,7 +61,6 @@ pub table Light | label: Str      | share: Literal {
 pub fn Design.minutes_in_day(self) -> Int { 60 * @hours }
 pub fn Design.minutes_in_cycle(self) -> Int { @dial.world.cycle_days() * @minutes_in_day() }
 
-// This rounds just as playback does when the sliders are set to that minute.
 pub fn Design.instant_of(self, minute: Int) -> Instant {
   length = @minutes_in_day()
   @dial.instant_at(F64(minute / length) + F64(minute % length) / F64(length))

@@ -14,8 +14,17 @@ var whole_days = 0
 var day_part = 0.25
 
 pub live day = @whole_days % workshop.dial.world.cycle_days()
-pub live minute = @now.minute(workshop.hours)
-pub live now = workshop.dial.instant_at(F64(@day) + @day_part)
+live reached = workshop.dial.instant_at(F64(@day) + @day_part)
+pub live minute = @reached.minute(workshop.hours)
+
+// A clock that has stopped is on the whole minute that it reads, so the shadow agrees with the
+// almanac.
+pub live now = if @pace == :hours {
+  @reached
+} else {
+  workshop.current.instant_of(@day * workshop.current.minutes_in_day() + @minute)
+}
+
 pub live sun = workshop.dial.sun(@now)
 pub live fate = workshop.dial.fate(@now)
 
