@@ -30,12 +30,10 @@ To see an example, add its query to the page's address.
 - **A sunrise is a lit minute after a dark one,** and a sunset is a dark minute after a lit one. Time runs on through midnight, and the last day runs into day 1.
 - **The day that's showing lists all its sunrises and sunsets,** each with its compass point, and in red if the sun is moving backward. A day with none gives the next, if there ever is one. Every day has its time on the plate, off the plate and dark.
 - **The records** are the count of sunrises, the longest daylight and the longest night. A tie goes to the one that begins first, from day 1 at 00:00. A sun that never rises or never sets has no records.
-- **The chart** has the clock across and the days down, in the tally's colors. A red line marks each backward spell, and a dot follows the present moment.
+- **The chart** has the clock across and the days down, in the tally's colors, with a row for every day. A red line marks each backward spell, dashed if there are over 20 rows, and a dot follows the present moment.
 - **Its buttons, and a click on the chart, pause on that day and minute.** They don't change the address.
 - **The shadow stands on the whole minute that the Clock reads,** unless the hours are playing.
-- **It catches up within a second of a change of design,** and is marked as out of date until it has.
-
-Two rules must hold. The almanac never disagrees with the shadow: it counts each minute once, as what the page shows at that minute. And sunrises and sunsets take turns all the way round, with none missed or listed twice.
+- **The almanac catches up within a second of a change of design,** or of the end of a drag. Until then it's dimmed and marked as out of date, and its buttons and chart do nothing.
 
 ## Limits
 
@@ -46,7 +44,7 @@ Two rules must hold. The almanac never disagrees with the shadow: it counts each
 
 ## The rules it keeps
 
-The proofs cover calls that return, and reach as far as the laid-out plate and the pen's moves. None covers a view.
+The proofs cover calls that return, and reach as far as the laid-out plate, the pen's moves and the almanac's figures. None covers a view.
 
 **Marks are made only when the sun lights the plate.**
 - Proved: A moment is dark just when the sun isn't above the horizon. Every hour, month, solstice, spell and green path on a plate comes from that dial's own shadow, so its marks, and both ends of its cuts, are in sunlight and inside the rim. A month's badge is on one of its marks.
@@ -76,6 +74,16 @@ The proofs cover calls that return, and reach as far as the laid-out plate and t
 - Proved: A spell gets a place for its serpent just when one of its moments is marked, and the place is such a mark. It's within 88 mm of an earlier serpent only if each of its marks is within 88 mm of one. The search for a place leaves the middle mark only if that's crowded, and then takes the nearest clear one.
 - Only tested: That a drawn serpent is no taller or wider than 88 mm, that the spells are listed in order, and that only earlier serpents make one move.
 
+**The almanac never disagrees with the shadow: it counts each minute once, as what the page shows at that minute.**
+
+A sky can take 11 million minutes to repeat. So the almanac tries a minute, and then leaps over those in which the sun has no time to reach the horizon, nor the tip the rim.
+- Proved: Every minute of every day is in just one run of on the plate, off the plate or dark, and a day's three times count its minutes in those runs. If no leap passes over a change, each minute's run is what the shadow does at that minute.
+- Only tested: That no leap passes over a change. The tests try every minute of the presets, of a grid of extreme slow worlds, and of a day on each generated dial. It's also only tested that the sliders lead to those same minutes, and that the chart draws each once in its own color.
+
+**Sunrises and sunsets take turns all the way round, and none is missed or listed twice.**
+- Proved: They're in order, no two share a minute, and they alternate, even from the last to the first. If no leap passes over a change, the sunrises are just the lit minutes after dark ones, and the sunsets just the dark minutes after lit ones. "Next" is the first after the day, or else the first of all. A record is the longest of its kind, and the earliest of any that tie.
+- Only tested: The leaps, picking out a day's list, counting the sunrises, and measuring a daylight or a night. The tests compare them with a plain model that tries every minute. Compass points and which minutes are backward are only tested too.
+
 **The page draws what was laid out.** That's only tested. For the presets and for generated designs, the tests read back every line, numeral, serpent and star in the field, and each numeral's ink, and compare them with the layout. On a crowded plate, they read back the glow at each hour.
 
 Finding the backward spells is only tested, against Mercury's and against a plain model that watches which way the sun moves. So is everything that the page says, and that a spell which the plate doesn't see has a "Go to" button just when another longitude does.
@@ -87,7 +95,7 @@ Finding the backward spells is only tested, against Mercury's and against a plai
 - The year begins when the planet is nearest its sun, and has 12 equal months. The clock keeps local mean time. Longitude 0° is where it's noon as the first year begins.
 - The hour and month curves hold for every longitude on the dial's latitude. On a slow world, any one dial sees only a few of those moments, so its shadow's own path is dotted in green. That's left out if it takes more than 12 days to repeat.
 - The sun moves backward when it goes east round the pole. A spell that lasts less than a quarter of a degree of the orbit may be missed. One that the plate doesn't see is listed, but not engraved.
-- The tally counts samples, so it isn't a measure of daylight. "Marked" means that the tip fell on the plate, even if that hour's line was then thinned out. The search for where a curve meets the rim adds one sample, its answer.
+- The tally counts samples, so it isn't a measure of daylight. The almanac is. "Marked" means that the tip fell on the plate, even if that hour's line was then thinned out. The search for where a curve meets the rim adds one sample, its answer.
 
 ## The code
 
@@ -98,9 +106,10 @@ It's all in site/src, with the tests beside the code. read_back.tests has the he
 | The sky | world, orbit, instant, sky, spells |
 | The rules | dial, curve, tally, thinning, reversal |
 | The plate's layout | tracing, engraving, labels, point |
+| The almanac | leaps, runs, almanac, chart |
 | Choices and wording | design, presets, mottoes, words |
-| State | workshop has the design, and playback has the time |
+| State | workshop has the design, playback has the time, and daylight has the latest almanac |
 | The picture | plate, field, ornaments, shadow, inks, paths |
-| The page | app, controls, time_bar, orrery, spell_list, guide, keepsake |
+| The page | app, controls, time_bar, daylight, daylight_chart, orrery, spell_list, guide, keepsake |
 
-The page uses Stet's look, icons, toasts, tooltips and extra/zoomable. It leaves extra/data_table, since the few spells are sentences with a button, and there's nothing to sort or filter.
+The page uses Stet's look, icons, toasts, tooltips and extra/zoomable. It leaves extra/data_table, since the few spells and sunrises are sentences with a button, and there's nothing to sort or filter. Stet has no part for charts here, so the almanac's is plain SVG.
