@@ -109,13 +109,13 @@ button[aria-pressed="true"], button.primary { color: #20160a; background: var(--
 .day-axis b { position: absolute; top: 50%; left: -5px; translate: 0 -50%; rotate: -90deg }
 .day-axis span { position: absolute; right: 5px; translate: 0 -50% }
 .plot { grid-area: plot; position: relative; cursor: crosshair }
-.plot svg { position: absolute; inset: 0; width: 100%; height: 100% }
+.plot svg { position: absolute; inset: 0; width: 100%; height: 100%; will-change: opacity }
 .plot path { fill: var(--share, none); shape-rendering: crispEdges }
 .spell-mark path { stroke-linecap: square; vector-effect: non-scaling-stroke }
 .spell-mark.dashed { stroke-dasharray: 1 13 }
 .spell-edge { stroke: #fff; stroke-width: 6 }
 .spell-line { stroke: var(--spell-ink); stroke-width: 4 }
-.marker-layer { overflow: visible; will-change: opacity }
+.marker-layer { overflow: visible }
 .marker { fill: #fff; stroke: #0a0f20; stroke-width: 2 }
 .chart-key { grid-area: key; display: flex; flex-wrap: wrap; gap: 2px 14px; margin: 8px 0 0; padding: 0 }
 .chart-key li { display: flex; gap: 5px; align-items: center; margin: 0 }

@@ -18,7 +18,7 @@ task keep_up {
   restart on workshop.current
 
   // While a slider is being dragged, each almanac would be thrown away unfinished.
-  if @latest is not none { await sleep(100ms) }
+  if @latest is not none { await sleep(200ms) }
 
   design = workshop.current
   @latest = await worker.run(() => Almanac(design)) else Almanac(design)

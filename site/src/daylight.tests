@@ -166,7 +166,7 @@ test "it's marked as out of date until it has caught up with the last of several
   expect tab.count(css(".daylight button:enabled")) == 0
 
   // The next change comes before, during or after the making of Earth's almanac.
-  wait(each(50ms, 105ms, 300ms))
+  wait(each(50ms, 205ms, 400ms))
   tab.click("Thule")
   expect tab.is_visible("Out of date, catching up…")
   wait(1s)
