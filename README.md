@@ -2,7 +2,7 @@
 
 Invent a planet, and the page grows the sundial that its sun needs. It follows the shadow of a pin's tip over a level plate, and engraves a curve for each hour and each month. Where a slow world's sun moves backward, the shadow's path turns red and a serpent rings it.
 
-Pick a world, or move the sliders for its day, tilt and orbit and for the dial's place. Play the hours to watch a day pass, or the days to see the shadow walk round one hour's loop. You can write your own motto, zoom in, and save the plate as an SVG. The design is in the address, so a link shares it and Back undoes a change.
+Pick a world, or move the sliders for its day, tilt and orbit and for the dial's place. Play the hours to watch a day pass, or the days to see the shadow walk round one hour's loop. You can write your own motto, engrave an anniversary, zoom in, and save the plate as an SVG. The design is in the address, so a link shares it and Back undoes a change.
 
     stet run --watch    # serves it on port 8080
     stet prove --thorough
@@ -34,6 +34,18 @@ To see an example, add its query to the page's address.
 - **Its buttons, and a click on the chart, pause on that day and minute.** They don't change the address.
 - **The shadow stands on the whole minute that the Clock reads,** unless the hours are playing.
 - **The almanac catches up within a second of a change of design,** or of the end of a drag. Until then it's dimmed and marked as out of date, and its buttons and chart do nothing.
+
+## An anniversary
+
+"Engrave this day" cuts a violet line along the path of the shadow's tip on the day that's showing, at this dial's own longitude, from 00:00 to the next midnight. `?anniversary=5` has one.
+
+- **There's one at most.** A second replaces the first, and "Remove the anniversary" takes it away. Each is a step for Back, and neither affects playback.
+- **It's kept in the address,** as a whole number from 1 to 1999, in digits. Anything else means none.
+- **It stays through every change of design, and its line follows.** If the Day slider has too few days, it counts round from day 1 again, and the address keeps its number.
+- **The line is one stroke, unless the tip leaves the plate and comes back that day.** The ticket asks for one stroke from the first mark to the last, but curves break across darkness, and that rule comes first. So each visit has a stroke of its own, out to the rim, as at `?longitude=70&anniversary=1`. The day's two midnights aren't joined.
+- **The legend names the day that's engraved.** If the tip never lands that day, there's no line, and the legend says so.
+- **It lies over the hours, months and solstices,** and under the green path, badges, spells and numerals. The saved SVG has it.
+- **All its moments are in the tally,** even if none is marked. The medallions keep clear of it, and no other line, numeral, badge or serpent moves for it.
 
 ## Limits
 
