@@ -4,6 +4,7 @@
 import math { tau }
 import ./design { Design }
 import ./dial { Dial, field_radius }
+import ./orbit { perihelion_haste }
 import ./sky { Sun }
 
 // In a minute, a measure of the sun's place changes by at most `by_spin` × |east| + `by_orbit`.
@@ -21,7 +22,7 @@ pub fn leap(design: Design, sun: Sun) -> Int {
   // These are in radians a minute, and the orbit's is at perihelion.
   mean_orbit = tau / (world.days_per_year() * F64(design.minutes_in_day()))
   spin = mean_orbit * (world.days_per_year() + 1.0)
-  orbit = mean_orbit * ((1.0 + world.stretch) / (1.0 - world.stretch).powi(3)).sqrt()
+  orbit = mean_orbit * perihelion_haste(world.stretch)
 
   (level, polar) = (dial.latitude.to_radians().cos(), dial.latitude.to_radians().sin().abs())
   climb = Drift {

@@ -29,6 +29,11 @@ pub fn years_at_true(stretch: Stretch, angle: F64) -> F64 {
   years_at_eccentric(stretch, skew(angle, -stretch))
 }
 
+// How many times faster than its average the planet goes round at perihelion.
+pub fn perihelion_haste(stretch: Stretch) -> F64 {
+  ((1.0 + stretch) / (1.0 - stretch).powi(3)).sqrt()
+}
+
 // Turns an eccentric anomaly into a true one, or back if `stretch` is negated. Unlike the usual
 // formula with tangents, this has no jump at aphelion.
 fn skew(angle: F64, stretch: F64) -> F64 {

@@ -1,6 +1,7 @@
 // Chooses the moments that each kind of curve samples. They're close enough together that the sun
 // has no time to set and rise again between two that are marked.
 import ./curve { Curve }
+import ./design { Design }
 import ./dial { Dial }
 import ./instant { Instant }
 import ./orbit
@@ -45,6 +46,35 @@ pub fn during(dial: Dial, spell: Spell) -> Curve {
 
   times = times_during(dial.world, spell)
   Curve(dial, times.map(years => dial.instant_at(dial.days_at(years))), is_loop: false)
+}
+
+// The path that it takes on one day, counted from 0, up to the next midnight. It has each minute
+// that the Clock can show, so it misses no visit to the plate that the almanac sees.
+pub fn through_day(design: Design, day: Int) -> Curve {
+  claim result.is_cast_by(design.dial) and not result.is_loop
+  claim every minute in day * design.minutes_in_day()..=(day + 1) * design.minutes_in_day() {
+    any sample in result.samples { sample.instant == design.instant_of(minute) }
+  }
+
+  (length, parts) = (design.minutes_in_day(), steps_per_minute(design))
+  (first, last) = (day * length, (day + 1) * length)
+  var instants = List<Instant>()
+  for minute in first..last {
+    instants.push(design.instant_of(minute))
+    for part in 1..parts {
+      instants.push(design.dial.instant_at((F64(minute) + F64(part) / F64(parts)) / F64(length)))
+    }
+  }
+
+  instants.push(design.instant_of(last))
+  Curve(design.dial, instants, is_loop: false)
+}
+
+// Enough that the spin and the orbit together never carry the sun over a degree in one step.
+fn steps_per_minute(design: Design) -> Int {
+  world = design.dial.world
+  turns_in_day = 1.0 + (1.0 + orbit.perihelion_haste(world.stretch)) / world.days_per_year()
+  (360.0 * turns_in_day / F64(design.minutes_in_day())).ceil().to_int_clamped()
 }
 
 // The times that a spell is sampled at, in years. They're the same for every dial on the world.

@@ -1,5 +1,5 @@
-import ./design { Design }
 import ./instant { Tick, ticks }
+import ./point { center }
 import ./spells
 import ./world { earth, mercury }
 
@@ -198,4 +198,60 @@ test "the sun has no time to set between two samples of a spell, however fast th
 
   // At most, the orbit carries the sun round the pole 91.04 times a year. That beats 90 days' spin.
   expect fastest == 180
+}
+
+// Half of these have a slow world, whose sun strays farthest from the clock.
+data SomeDay { drawn: Design, slow_half_days: TrailHalfDays, is_slow: Bool, number: u16 }
+
+fn SomeDay.design(self) -> Design {
+  if not @is_slow { return @drawn }
+  Design { ..@drawn, dial: with_half_days(@drawn.dial, @slow_half_days) }
+}
+
+fn SomeDay.day(self) -> Int { Int(@number) % @design().dial.world.cycle_days() }
+
+test "a day's path runs from one midnight to the next, in order" (chosen: SomeDay) {
+  set_time_limit(120s)
+  (dial, day) = (chosen.design().dial, chosen.day())
+  curve = through_day(chosen.design(), day)
+  (date, clock) = time_along(curve)
+  expect curve.samples[0].instant == dial.instant_at(F64(day))
+  expect clock == ticks and F64(date).is_near(F64(ticks) / dial.world.days_per_year(), 1.0)
+}
+
+test "no darkness hides in a day's path, and it only breaks at the rim" (chosen: SomeDay) {
+  set_time_limit(120s)
+  design = chosen.design()
+  curve = through_day(design, chosen.day())
+  expect is_lit_throughout(design.dial, curve)
+  for at in 1..curve.samples.size {
+    match (curve.samples[at - 1].fate, curve.samples[at].fate) {
+      (:marked(_), :marked(_)) => {}
+      (:marked(end), _) | (_, :marked(end)) => expect end.distance_to(center) > 379.8
+      else => {}
+    }
+  }
+}
+
+test "between the marks of a day's path, the tip keeps to its cuts" (chosen: SomeDay) {
+  set_time_limit(120s)
+  design = chosen.design()
+  for cut in through_day(design, chosen.day()).segments() {
+    :marked(tip) = design.dial.fate(cut.from.instant.halfway_to(cut.to.instant)) else continue
+    expect tip.distance_to_segment(cut.from.point, cut.to.point) < 0.5
+  }
+}
+
+test "the sun goes about a degree at most between two samples of a day's path" {
+  set_time_limit(120s)
+  for half_days in [1, 2, 3, 4, 8, 24, 100, 730, 1999] {
+    for stretch in [0.0, 0.2, 0.5, 0.7] {
+      for hours in [6, 8, 24, 96] {
+        // The first day has the perihelion, where the sun is fastest.
+        world = World { ..earth, half_days, stretch }
+        curve = through_day(Design { dial: Dial { world, latitude: 0.0 }, hours }, 0)
+        expect longest_stride(world, curve) < 1.01
+      }
+    }
+  }
 }
