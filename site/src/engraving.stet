@@ -1,5 +1,7 @@
 // Works out everything that's cut into a dial's plate.
+import ./anniversary { Anniversary, DayNumber }
 import ./curve { Curve, Sample }
+import ./design { Design }
 import ./dial { Dial }
 import ./instant { months_in_year }
 import ./labels { Disk, Numeral }
@@ -36,12 +38,13 @@ pub data Engraving {
   months: List<MonthLine>,
   solstices: List<Curve>,
   trail: Curve?,
+  anniversary: Anniversary?,
   reversals: List<Reversal>,
   medallions: List<Disk>,
   tally: Tally,
 }
 
-pub fn Engraving.new(dial: Dial, hours_in_day: Hours) -> Engraving {
+pub fn Engraving.new(dial: Dial, hours_in_day: Hours, chosen_day: DayNumber? = none) -> Engraving {
   // Every curve on the plate is this dial's own shadow, and so is only marked in sunlight.
   claim identical(result.dial, dial)
   claim every line in result.hours { line.curve.is_cast_by(dial) }
@@ -49,6 +52,11 @@ pub fn Engraving.new(dial: Dial, hours_in_day: Hours) -> Engraving {
   claim every curve in result.solstices { curve.is_cast_by(dial) }
   claim every reversal in result.reversals { reversal.curve.is_cast_by(dial) }
   claim if result.trail is some(curve) { curve.is_cast_by(dial) }
+  claim if result.anniversary is some(line) {
+    line.is_traced_on(Design { dial, hours: hours_in_day })
+  }
+
+  claim result.anniversary?.day == chosen_day.map(day => (day - 1) % dial.world.cycle_days() + 1)
 
   claim are_numerals_apart(result.hours) and is_thinned_only_where_crowded(result.hours)
   claim every line in result.hours { line.has_own_ink(dial) }
@@ -70,17 +78,20 @@ pub fn Engraving.new(dial: Dial, hours_in_day: Hours) -> Engraving {
   }
 
   reversals = find_reversals(dial)
+  anniversary = chosen_day.map(day => Anniversary(Design { dial, hours: hours_in_day }, day))
 
   var samples = hour_curves.flat_map(curve => curve.samples)
   samples += months.flat_map(line => line.curve.samples)
   samples += solstices.flat_map(curve => curve.samples)
   samples += reversals.flat_map(reversal => reversal.curve.samples)
   if trail is some(curve) { samples.extend(curve.samples) }
+  if anniversary is some(line) { samples.extend(line.curve.samples) }
 
   used =
     samples.filter_map(sample => sample.mark()?.point) + numerals.map(numeral => numeral.middle)
   medallions = labels.clearings(used + [dial.pin_foot()])
-  Engraving { dial, hours, months, solstices, trail, reversals, medallions, tally: Tally(samples) }
+  tally = Tally(samples)
+  Engraving { dial, hours, months, solstices, trail, anniversary, reversals, medallions, tally }
 }
 
 // This is none if the world is too fast to have a trail, or if the plate is bare.
@@ -241,4 +252,5 @@ spec fn Engraving.samples_with(self, hour_curves: [Curve]) -> [Sample] {
     + @solstices.flat_map(curve => curve.samples)
     + @reversals.flat_map(reversal => reversal.curve.samples)
     + (@trail?.samples else [])
+    + (@anniversary?.curve.samples else [])
 }

@@ -135,15 +135,16 @@ test "on any dial, a numeral is pale just where the pale half meets the rim" (
   }
 }
 
-test "the tally has every moment of every kind of curve" (drawn: Dial) {
+test "the tally has every moment of every kind of curve" (drawn: Dial, chosen_day: DayNumber?) {
   set_time_limit(120s)
   dial = Dial { ..drawn, world: World { ..drawn.world, half_days: drawn.world.half_days % 4 + 1 } }
-  engraving = Engraving(dial, 6)
-  curves = List.filled_by(6, hour => tracing.equal_time(dial, F64(hour) / 6.0))
+  engraving = Engraving(dial, 6, chosen_day)
+  var curves = List.filled_by(6, hour => tracing.equal_time(dial, F64(hour) / 6.0))
     + engraving.months.map(line => line.curve)
     + engraving.solstices
     + engraving.reversals.map(reversal => reversal.curve)
     + [engraving.trail else panic("a slow world has a trail")]
+  if engraving.anniversary is some(line) { curves.push(line.curve) }
   moments = Set.of(curves.flat_map(curve => curve.samples.map(sample => sample.instant)))
 
   var counted = Tally { marked: 0, dark: 0, off_plate: 0 }
@@ -156,4 +157,46 @@ test "the tally has every moment of every kind of curve" (drawn: Dial) {
   }
 
   expect engraving.tally == counted
+}
+
+test "an anniversary's dark moments are counted too, and those that it shares just once" {
+  dial = Dial { world: World { ..plain, half_days: 48 }, latitude: 90.0 }
+  (before, after) = (Engraving(dial, 24).tally, Engraving(dial, 24, 1).tally)
+
+  // The day has 1,441 minutes, with both midnights. An hour's curve has 240 dates, which on a year
+  // of 24 days come every 2.4 hours from noon. So it shares noon, and the two midnights.
+  expect after == Tally { ..before, dark: before.dark + 1441 - 3 }
+}
+
+test "on any dial, an anniversary changes only the tally and the medallions, which keep clear" (
+  dial: Dial,
+  chosen_day: DayNumber,
+) {
+  set_time_limit(120s)
+  (before, after) = (Engraving(dial, 6), Engraving(dial, 6, chosen_day))
+  expect Engraving {
+    ..after,
+    anniversary: none,
+    medallions: before.medallions,
+    tally: before.tally,
+  } == before
+
+  line = after.anniversary else panic("a day was chosen")
+  for disk in after.medallions { expect not crosses(line.curve, disk) }
+}
+
+fn crosses(curve: Curve, disk: Disk) -> Bool {
+  curve.segments().any(cut => {
+    disk.middle.distance_to_segment(cut.from.point, cut.to.point) < disk.radius + 2.0
+  })
+}
+
+test "a medallion makes way for an anniversary that would cross it" {
+  world = World { half_days: 48, tilt: 85.0, stretch: 0.7, perihelion: 90.0 }
+  dial = Dial { world, latitude: 40.0, pin_height: 150 }
+  engraving = Engraving(dial, 6, 1)
+  line = engraving.anniversary else panic("a day was chosen")
+  expect Engraving(dial, 6).medallions.any(disk => crosses(line.curve, disk))
+  expect not engraving.medallions.is_empty()
+  expect not engraving.medallions.any(disk => crosses(line.curve, disk))
 }
