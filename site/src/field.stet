@@ -25,6 +25,9 @@ pub view Field(engraving: Engraving) {
     for line in engraving.hours if line.detail != :left_out {
       <Hour line={line} dial={engraving.dial}/>
     }
+    if engraving.anniversary is some(line) and line.has_line() {
+      <path class="anniversary" d={path_of(line.curve)} stroke={inks.violet} stroke-width="3"/>
+    }
     if engraving.trail is some(curve) {
       <path
         class="trail"

@@ -29,6 +29,15 @@ pub view Legend() {
         <path d="M-15,-4H15" stroke={inks.blue}/>
         <path d="M-15,3H15" stroke={inks.blue} stroke-width="3"/>
       </Key>
+      if workshop.engraved.anniversary is some(line) {
+        if line.has_line() {
+          <Key meaning="Your anniversary, day {line.day}">
+            <path d="M-15,0H15" stroke={inks.violet} stroke-width="3"/>
+          </Key>
+        } else {
+          <li>"On day {line.day}, your anniversary, the shadow's tip never lands on the plate."</li>
+        }
+      }
       if @own_path == :on_plate {
         <Key meaning="The shadow's own path, day by day">
           <path
