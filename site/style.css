@@ -60,6 +60,7 @@ button[aria-pressed="true"], button.primary { color: #20160a; background: var(--
 .presets { display: flex; flex-wrap: wrap; gap: 5px; margin-top: 14px }
 .presets button { padding-inline: 7px }
 .actions { display: flex; gap: 8px }
+.actions.stacked { flex-direction: column }
 .presets button, .actions button { flex: auto }
 .story { min-height: 2.6em; margin: 10px 0 14px; font: italic 15px/1.3 var(--font-heading); color: var(--faint) }
 

@@ -1,5 +1,5 @@
 // The anniversary as the page shows it.
-import test_tabs { BrowserTab, css, open_tab }
+import test_tabs { BrowserTab, becomes_true, css, open_tab }
 import ./design { Design, Setting }
 import ./point { Point, center }
 import ./presets { Preset }
@@ -111,8 +111,150 @@ test "the anniversary outlasts every change of design, and its line is drawn afr
 test "anything but a whole number from 1 to 1999 means no anniversary" {
   (plain, tab) = (open_tab("/"), open_tab("/?anniversary={each("0", "2000", "1.5", "soon")}"))
   expect tab.count(css(".anniversary")) == 0 and legend(tab) == []
+  expect not tab.is_visible("Remove the anniversary")
   expect tab.count(css(".plate *")) == plain.count(css(".plate *"))
   expect tab.texts(css(".tally dd")) == plain.texts(css(".tally dd"))
   tab.click("Earth")
   expect not tab.address().contains("anniversary")
+}
+
+fn engrave(tab: BrowserTab, day: Int) {
+  tab.type("Day", "{day - 1}")
+  tab.click("Engrave this day")
+}
+
+fn pin_foot(tab: BrowserTab) -> Point {
+  Point { x: 0.0, y: tab.attribute(css(".marks + circle"), "cy")?.to_float() else panic("no pin") }
+}
+
+// How far north of the pin the line is, where the tip is on it at 12:00.
+fn north_at_noon(tab: BrowserTab) -> F64 {
+  tip = tip_at(tab, 720) else panic("the tip should be on the plate")
+  expect only_stroke(tab).any(point => point.distance_to(tip) < 0.1)
+  (pin_foot(tab).y - tip.y).round()
+}
+
+fn saved_plate(tab: BrowserTab) -> Text {
+  tab.click("Save as SVG")
+  (tab.downloads().last() else panic("nothing was saved")).body.utf8_lossy()
+}
+
+test "Earth's day 100 is engraved from the west rim to the east, and Back takes it away" {
+  tab = open_tab("/")
+  tab.click("Earth")
+  before = tab.address()
+  engrave(tab, 100)
+  expect tab.address() == "{before}&anniversary=100"
+  expect legend(tab) == ["Your anniversary, day 100"]
+
+  stroke = only_stroke(tab)
+  expect stroke[0].x < 0.0 < stroke[stroke.size - 1].x
+  expect_visit(tab, stroke, 6 * 60 + 59, 17 * 60 + 4)
+  expect north_at_noon(tab) == 72.0
+
+  path = tab.attribute(css(violet_line), "d") else panic("the line is drawn")
+  expect saved_plate(tab).contains(path) and saved_plate(tab).contains(`stroke="#7b24c4"`)
+
+  tab.back()
+  expect tab.address() == before and tab.count(css(".anniversary")) == 0 and legend(tab) == []
+}
+
+test "that anniversary follows a taller pin, and outlasts a motto and a world with fewer days" {
+  tab = open_tab("/")
+  tab.click("Earth")
+  engrave(tab, 100)
+  tab.type("Pin height", "200")
+  expect north_at_noon(tab) == 131.0
+  tab.type("Motto", "Ours")
+  expect legend(tab) == ["Your anniversary, day 100"]
+  tab.click("Thule")
+  expect legend(tab) == ["Your anniversary, day 4"] and tab.address().ends_with("&anniversary=100")
+  tab.click("Earth")
+  expect legend(tab) == ["Your anniversary, day 100"]
+}
+
+test "Thule's day 6 is a turn of a spiral, whose ends aren't joined" {
+  tab = open_tab("/")
+  tab.click("Thule")
+  engrave(tab, 6)
+  stroke = only_stroke(tab)
+  reach = stroke.map(point => point.distance_to(pin_foot(tab)))
+  expect reach[0].round() == 128.0 and reach[reach.size - 1].round() == 188.0
+  for at in 1..stroke.size { expect stroke[at].distance_to(stroke[at - 1]) < 1.0 }
+}
+
+test "Thule's day 15 replaces it with no line, and once that's removed the plate is as it was" {
+  tab = open_tab("/")
+  tab.click("Thule")
+  (usual_plate, usual_tally) = (saved_plate(tab), tab.texts(css(".tally dd")))
+  engrave(tab, 6)
+  engrave(tab, 15)
+  never_lands = "On day 15, your anniversary, the shadow's tip never lands on the plate."
+  expect tab.count(css(".anniversary")) == 0 and legend(tab) == [never_lands]
+
+  // The day is dark throughout, and its moments are still counted.
+  tally = tab.texts(css(".tally dd"))
+  expect tally[..2] == usual_tally[..2] and tally[2] != usual_tally[2]
+
+  tab.click("Remove the anniversary")
+  expect legend(tab) == [] and not tab.is_visible("Remove the anniversary")
+  expect saved_plate(tab) == usual_plate and tab.texts(css(".tally dd")) == usual_tally
+  tab.back()
+  expect legend(tab) == [never_lands]
+}
+
+test "by keyboard, each button's change is a step of its own, even amid a slider's moves" {
+  tab = open_tab("/?days=4")
+  tab.type("Day", "2")
+  var addresses = List<Text>()
+  for (control, key) in [
+    ("Latitude", "left"),
+    ("Engrave this day", "enter"),
+    ("Latitude", "left"),
+    ("Remove the anniversary", "enter"),
+    ("Engrave this day", "enter"),
+  ] {
+    addresses.push(tab.address())
+    tab.press_in(control, key)
+  }
+
+  tab.press_in("Day", "left")
+  addresses.push(tab.address())
+  tab.press_in("Engrave this day", "enter")
+  expect tab.address().ends_with("&anniversary=2")
+  for address in reverse addresses {
+    tab.back()
+    expect tab.address() == address
+  }
+}
+
+test "neither button affects playback, or puts the almanac out of date" {
+  tab = open_tab("/?days=4")
+  tab.type("Day", "2")
+  tab.type("Clock", "720")
+  expect becomes_true(10s, () => tab.count(css(".catching-up")) == 0)
+  unit = each("hours", "days", "")
+  if unit != "" { tab.click("Play the {unit}") }
+
+  for button in ["Engrave this day", "Remove the anniversary"] {
+    tab.click(button)
+    expect tab.count(css(".time-bar .primary")) == if unit == "" { 0 } else { 1 }
+    expect unit == "" or tab.is_visible("Pause the {unit}")
+    expect tab.value("Day") == "2" and tab.value("Clock") == "720"
+    expect tab.count(css(".catching-up")) == 0
+  }
+}
+
+test "the day that's engraved is the one showing, when that has itself been counted round" {
+  tab = open_tab("/?days=365")
+  tab.type("Day", "99")
+  tab.click("Thule")
+  tab.click("Engrave this day")
+  expect tab.address().ends_with("&anniversary=4")
+}
+
+test "the last day of the longest cycle can be engraved" {
+  tab = open_tab("/?days=999.5&hours=96")
+  engrave(tab, 1999)
+  expect legend(tab) == ["Your anniversary, day 1999"] and only_stroke(tab).size > 1000
 }

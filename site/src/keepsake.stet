@@ -3,7 +3,9 @@ import browser
 import icons { Icon }
 import router
 import widgets/toasts
+import ./anniversary { DayNumber }
 import ./mottoes { longest_motto }
+import ./playback
 import ./workshop
 
 pub view Keepsake() {
@@ -23,6 +25,17 @@ pub view Keepsake() {
         "Clear this to let the dial choose."
       }
     </small>
+    // This takes the focus when the button that had it is removed.
+    <div class="actions stacked" tabindex="-1">
+      <button on.click={workshop.set_anniversary(DayNumber(playback.day + 1))}>
+        <Icon name={icons.calendar_heart}/>"Engrave this day"
+      </button>
+      if workshop.engraved.anniversary is not none {
+        <button on.click={workshop.set_anniversary(none)}>
+          <Icon name={icons.eraser}/>"Remove the anniversary"
+        </button>
+      }
+    </div>
     <div class="actions">
       <button on.click={save_plate()}><Icon name={icons.download}/>"Save as SVG"</button>
       <button on.click={await copy_link()}><Icon name={icons.link}/>"Copy link"</button>

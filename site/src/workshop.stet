@@ -37,6 +37,8 @@ pub fn adjust(setting: Setting, value: F64) {
 // For a button, whose change is always a step of its own.
 pub fn change_to(chosen: Design) { router.step(address_of(chosen, @own_motto, @anniversary)) }
 
+pub fn set_anniversary(day: DayNumber?) { router.step(address_of(@current, @own_motto, day)) }
+
 pub fn start_from(chosen: Design) {
   @fresh_starts += 1
   change_to(chosen)
