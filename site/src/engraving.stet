@@ -94,15 +94,18 @@ pub fn Engraving.new(dial: Dial, hours_in_day: Hours, chosen_day: DayNumber? = n
   Engraving { dial, hours, months, solstices, trail, anniversary, reversals, medallions, tally }
 }
 
-// This is none if the world is too fast to have a trail, or if the plate is bare.
+// This is none if the world is too fast to have a trail, or if the plate is bare. It's also none if
+// the tip lands so briefly that only the anniversary's closer samples see it.
 pub fn Engraving.own_path(self) -> OwnPath? {
   // Nobody is pointed to a trail that isn't on the plate.
   claim (result == :on_plate) == (@trail is some(curve) and curve.has_a_mark())
   claim (result == :never_lands)
-    == (@trail is some(curve) and not curve.has_a_mark() and @tally.marked > 0)
+    == (@trail is some(curve) and not curve.has_a_mark() and @tally.marked > 0
+      and not (@anniversary is some(line) and line.curve.has_a_mark()))
 
   curve = try @trail
   if not curve.marks().is_empty() { return :on_plate }
+  if @anniversary is some(line) and line.has_line() { return none }
   if @tally.marked > 0 { :never_lands } else { none }
 }
 
