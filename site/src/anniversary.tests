@@ -1,4 +1,3 @@
-import ./dial { Dial }
 import ./presets { Preset }
 import ./read_back { light_at }
 import ./world { World }

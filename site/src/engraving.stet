@@ -100,7 +100,9 @@ pub fn Engraving.own_path(self) -> OwnPath? {
   // Nobody is pointed to a trail that isn't on the plate.
   claim (result == :on_plate) == (@trail is some(curve) and curve.has_a_mark())
   claim (result == :never_lands)
-    == (@trail is some(curve) and not curve.has_a_mark() and @tally.marked > 0
+    == (@trail is some(curve)
+      and not curve.has_a_mark()
+      and @tally.marked > 0
       and not (@anniversary is some(line) and line.curve.has_a_mark()))
 
   curve = try @trail

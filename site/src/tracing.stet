@@ -60,6 +60,8 @@ pub fn through_day(design: Design, day: Int) -> Curve {
   (first, last) = (day * length, (day + 1) * length)
   var instants = List<Instant>()
   for minute in first..last {
+    invariant every done in first..minute { instants.has(design.instant_of(done)) }
+
     instants.push(design.instant_of(minute))
     for part in 1..parts {
       instants.push(design.dial.instant_at((F64(minute) + F64(part) / F64(parts)) / F64(length)))

@@ -25,7 +25,9 @@ pub live usual_motto = Motto.suiting(@engraved)
 pub live motto =
   unicode.upper(if @own_motto.is_blank() { @usual_motto.latin } else { @own_motto.trim() })
 
-pub fn write_motto(text: Str) { router.step(address_of(@current, text, @anniversary), name: "motto") }
+pub fn write_motto(text: Str) {
+  router.step(address_of(@current, text, @anniversary), name: "motto")
+}
 
 // For a slider, whose moves in a row are one step for Back to undo.
 pub fn adjust(setting: Setting, value: F64) {
