@@ -8,7 +8,7 @@ import ./tracing
 
 with test_tabs
 
-const violet_line = `.marks > [fill="none"] > .anniversary[stroke="#7b24c4"]:not([fill])`
+const violet_line = `.marks > [fill="none"] > .anniversary[stroke="#9229dd"]:not([fill])`
 
 fn violet_strokes(tab: BrowserTab) -> List<List<Point>> {
   strokes(tab.attribute(css(violet_line), "d"))
@@ -153,7 +153,7 @@ test "Earth's day 100 is engraved from the west rim to the east, and Back takes 
   expect north_at_noon(tab) == 72.0
 
   path = tab.attribute(css(violet_line), "d") else panic("the line is drawn")
-  expect saved_plate(tab).contains(path) and saved_plate(tab).contains(`stroke="#7b24c4"`)
+  expect saved_plate(tab).contains(path) and saved_plate(tab).contains(`stroke="#9229dd"`)
 
   tab.back()
   expect tab.address() == before and tab.count(css(".anniversary")) == 0 and legend(tab) == []

@@ -26,7 +26,7 @@ pub view Field(engraving: Engraving) {
       <Hour line={line} dial={engraving.dial}/>
     }
     if engraving.anniversary is some(line) and line.has_line() {
-      <path class="anniversary" d={path_of(line.curve)} stroke={inks.violet} stroke-width="3"/>
+      <path class="anniversary" d={path_of(line.curve)} stroke={inks.violet} stroke-width="4.6"/>
     }
     if engraving.trail is some(curve) {
       <path

@@ -32,7 +32,7 @@ pub view Legend() {
       if workshop.engraved.anniversary is some(line) {
         if line.has_line() {
           <Key meaning="Your anniversary, day {line.day}">
-            <path d="M-15,0H15" stroke={inks.violet} stroke-width="3"/>
+            <path d="M-15,0H15" stroke={inks.violet} stroke-width="4"/>
           </Key>
         } else {
           <li>"On day {line.day}, your anniversary, the shadow's tip never lands on the plate."</li>

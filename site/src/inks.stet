@@ -5,6 +5,6 @@ pub const blue = "#1b4a7a"
 pub const lapis = "#13254d"
 pub const green = "#0c6b55"
 pub const red = "#b3172b"
-pub const violet = "#7b24c4"
+pub const violet = "#9229dd"
 pub const gold = "#e9c877"
 pub const ivory = "#f6e8c3"
