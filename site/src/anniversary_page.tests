@@ -177,8 +177,8 @@ test "Thule's day 6 is a turn of a spiral, whose ends aren't joined" {
   tab = open_tab("/")
   tab.click("Thule")
   engrave(tab, 6)
-  stroke = only_stroke(tab)
-  reach = stroke.map(point => point.distance_to(pin_foot(tab)))
+  (stroke, foot) = (only_stroke(tab), pin_foot(tab))
+  reach = stroke.map(point => point.distance_to(foot))
   expect reach[0].round() == 128.0 and reach[reach.size - 1].round() == 188.0
   for at in 1..stroke.size { expect stroke[at].distance_to(stroke[at - 1]) < 1.0 }
 }
