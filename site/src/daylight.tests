@@ -191,9 +191,11 @@ test "it's under the sliders, the plate keeps its size, and nothing runs off the
 }
 
 test "in a short window, the plate stays in sight of the last setting" {
-  tab = open_almanac("/")
+  // An anniversary adds a row for its "Remove" button.
+  (address, scroll) = each(("/", 260.0), ("/?anniversary=1", 300.0))
+  tab = open_almanac(address)
   tab.resize(1366, 600)
-  tab.scroll_by(css("html"), 0.0, 220.0)
+  tab.scroll_by(css("html"), 0.0, scroll)
   expect tab.bounding_box("Copy link").y < 600.0 and tab.bounding_box(css(".plate")).y >= 0.0
 }
 
