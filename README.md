@@ -57,53 +57,54 @@ To see an example, add its query to the page's address.
 
 ## The rules it keeps
 
-The proofs cover calls that return, and reach as far as the laid-out plate, the pen's moves and the almanac's figures. None covers a view.
+The plate is made by *sampling* moments. A *mark* is a sampled moment when the tip is on the plate, and a *cut* is a straight line from one mark to the next.
+
+These gaps are shared by the rules below:
+- **The astronomy is only tested.** That's where the sun stands, where its shadow falls, and when it moves backward. The tests use almanac figures, Mercury's spells, cases worked by hand, and a plain model that watches which way the sun moves.
+- **The proofs about the plate cover only the sampled moments.** They say nothing of what the shadow does between two of them.
+- **It's only tested that nothing is left off the plate.** That's every hour, month, solstice, spell and green path, each traced at its right time.
+- **All that the page draws and says is only tested.** The proofs stop at the plate's layout and the almanac's figures, and don't rule out a panic. The tests read back each line, numeral, serpent and star, for the presets and for generated designs, and the glow on a crowded plate.
 
 **Marks are made only when the sun lights the plate.**
-- Proved: A moment is dark just when the sun isn't above the horizon. Every hour, month, solstice, spell, green path and anniversary on a plate comes from that dial's own shadow, so its marks, and both ends of its cuts, are in sunlight and inside the rim. A month's badge is on one of its marks.
-- Only tested: Where the sun stands, where its shadow falls, and that a tip inside the rim is always marked. The tests use almanac figures and cases worked by hand. They also check that a sun exactly on the horizon is dark.
+- Proved: A moment is dark just when the sun isn't above the horizon. Every mark of every curve is this dial's own shadow, in sunlight and inside the rim. Every cut begins and ends on such a mark, and a month's badge is on one of that month's marks.
+- Only tested: That a sampled tip inside the rim is always marked.
 
 **Curves break across darkness.**
-- Proved: A cut joins two samples just when they're neighbors on a curve and both are marked. Hours, dates and the green path are traced as loops, so the new year and midnight don't break them, and spells and anniversaries aren't. An hour's curve keeps to one time of day, and a date's to one date. The pen joins just the moments that the cuts it's given join.
-- Only tested: That the samples are in order and go round once, and that no night hides between two of them. The sun is over 4.8° up at any mark, and travels under 9.6° between samples, so it has no time to set and come back. That travel is measured at each hundredth of stretch, for an hour, a date and every day length that has a green path. For spells, it's measured on a grid of worlds up to the fastest that has any. For an anniversary it's about 1° at most, on a grid of worlds and hours. On generated dials, seven moments within each cut are tried as well.
+- Proved: A cut joins two samples just when they're neighbors on a curve and both are marked. The pen that's given those cuts joins no other moments. An hour is traced at one time of day, and a date on one date. Hours, dates and the green path are traced as loops, so midnight and the new year don't break them. Spells and the anniversary aren't loops.
+- Only tested: That the samples are in order and go round once, and that no night hides between two marks. The sun is over 4.8° up at any mark, and travels under 9.6° between samples, so it has no time to set and come back. The tests measure both on grids of worlds, and try moments within each cut on generated dials.
 
 **Every sampled moment is counted exactly once, as marked, dark or off the plate.**
-- Proved: The plate's tally counts each moment of its traced hours, months, solstices, spells, green path and anniversary once, under its own fate, even if two curves share it. It counts nothing else.
-- Only tested: That every hour, month and solstice is traced, at its right time.
+- Proved: The tally counts each sampled moment once, under the right heading, even if two curves share it. It counts nothing else.
 
 **Crowded hour labels are thinned before their lines are.**
-- Proved: Thinning takes an hour's label just when a more important label that stays is in its way. It takes the line too just when a more important line that stays also runs beside it. On the finished plate, only thinning drops an hour that has a mark, an hour is thinned only if a numeral that stays is in its way, and no two numerals that stay have boxes that overlap. Looking up an hour's line, as the glow does, never finds one that was thinned out.
-- Only tested: Ranking the hours, estimating a box from its letters, that boxes which are apart aren't taken to overlap, and measuring whether two lines run together. That's measured at each mark of the line that would go. It's also only tested that the finished plate loses a line only beside one that stays.
+- Proved: Thinning takes an hour's numeral just when a more important numeral that stays is in its way. It takes the line as well just when a more important line that stays also runs beside it. On the finished plate, no two numerals' boxes overlap, and an hour is thinned only if another numeral is in its way. Looking up an hour's line, as the glow does, never finds one that was thinned out.
+- Only tested: Which hours are more important, the size of a numeral's box, that boxes which are apart don't count as overlapping, and whether two lines run together. It's also only tested that the finished plate loses a line only beside one that stays.
 
 **A numeral is pale just when it stands at the rim on the pale half of its own hour, with at least 1° of tilt.**
-- Proved: On the finished plate, a numeral is pale just when the tilt is at least 1°, it's in the ring, and the nearest end of its own line that's under it belongs to a pale cut. Under 1°, all 12 months are there and none has a badge.
-- Only tested: Finding a line's ends, that they're at the rim, and which half of the year a cut is in. The tests compare the inks with a plain model on generated dials. It's also only tested that months get their badges from 1° up.
+- Proved: A numeral is pale just when the tilt is at least 1°, it's in the ring, and the nearest end of its line that's under it is pale. Under 1°, there are still 12 months, and none has a badge.
+- Only tested: Finding where a line meets the rim, which half of the year a cut is in, and that months get their badges from 1° up.
 
 **The page never points to a green path that isn't on the plate.**
-- Proved: The answer that the note and the legend both go by says that the green path is on the plate just when it has a mark. It says that the tip never lands just when neither that path nor any anniversary has a mark, and the tally has one.
-- Only tested: That the note and the legend follow that answer, and that a path with a mark is drawn.
+- Proved: The check behind the note and the legend finds a green path just when that path has a mark. It suggests another longitude just when the green path and any anniversary have no mark, and some other curve has one.
+- Not always true: The page's words "the shadow's tip never lands on the plate", in this note or over a bare plate. They only mean that the samples found no landing, and those can miss a graze of the rim that lasts several minutes. REVIEWS.md has examples.
 
 **Every spell that the plate sees keeps its serpent, on one of its own marks.**
-- Proved: A spell gets a place for its serpent just when one of its moments is marked, and the place is such a mark. It's within 88 mm of an earlier serpent only if each of its marks is within 88 mm of one. The search for a place leaves the middle mark only if that's crowded, and then takes the nearest clear one.
-- Only tested: That a drawn serpent is no taller or wider than 88 mm, that the spells are listed in order, and that only earlier serpents make one move.
+- Proved: A listed spell has a serpent just when it has a mark, and the serpent is on one of its marks. It's within 88 mm of an earlier serpent only if none of its marks is clear of them all. The search for a place leaves the middle mark only if that's crowded, and then takes the nearest clear one.
+- Only tested: That a serpent fits in 88 mm, that the spells are listed in order, and that only earlier serpents make one move. It's also only tested that a spell with no serpent has a "Go to" button just when another longitude sees it.
 
 **On the anniversary, the tip runs along the violet line whenever it's on the plate.**
-- Proved: The plate has an anniversary just when a day was chosen, and it's that day, counted round the Day slider. Its curve has what the shadow does at every minute of that day, from 00:00 to the next midnight. The answer that the plate and the legend both go by says that there's a line just when the curve has a mark.
-- Only tested: That the curve has no moment of another day, that each of those marks is on a cut, that the tip is within half a millimeter of a cut halfway along it, and that the line only breaks at the rim. So are reading the address, the buttons, the drawing and the legend, that the medallions keep clear, and that the rest of the layout doesn't change.
+- Proved: The plate has an anniversary just when a day was chosen, and it's that day, counted round the Day slider. Its curve samples every minute of that day, from 00:00 to the next midnight. The check behind the plate and the legend finds a line just when that curve has a mark.
+- Only tested: That the line passes through each of those marks, keeps within half a millimeter of the tip between them, breaks only at the rim, and has nothing of another day. So are the address, the buttons, that the medallions keep clear, and that nothing else on the plate moves.
+
+A sky can take 11 million minutes to repeat. So the almanac tries a minute, and then *leaps* over those in which the sun has no time to reach the horizon, nor the tip the rim. **The last two rules rest on no leap passing over a change, and that's only tested.** The tests try every minute of the presets, of a grid of extreme slow worlds, and of a day on each generated dial.
 
 **The almanac never disagrees with the shadow: it counts each minute once, as what the page shows at that minute.**
-
-A sky can take 11 million minutes to repeat. So the almanac tries a minute, and then leaps over those in which the sun has no time to reach the horizon, nor the tip the rim.
-- Proved: Every minute of every day is in just one run of on the plate, off the plate or dark, and a day's three times count its minutes in those runs. If no leap passes over a change, each minute's run is what the shadow does at that minute.
-- Only tested: That no leap passes over a change. The tests try every minute of the presets, of a grid of extreme slow worlds, and of a day on each generated dial. It's also only tested that the sliders lead to those same minutes, and that the chart draws each once in its own color.
+- Proved: Each minute of a day counts once, as on the plate, off the plate or dark. If the leaps are safe, it counts as what the shadow does at that minute.
+- Only tested: That the sliders lead to those same minutes, and that the chart draws each once in its own color.
 
 **Sunrises and sunsets take turns all the way round, and none is missed or listed twice.**
-- Proved: They're in order, no two share a minute, and they alternate, even from the last to the first. If no leap passes over a change, the sunrises are just the lit minutes after dark ones, and the sunsets just the dark minutes after lit ones. "Next" is the first after the day, or else the first of all. A record is the longest of its kind, and the earliest of any that tie.
-- Only tested: The leaps, picking out a day's list, counting the sunrises, and measuring a daylight or a night. The tests compare them with a plain model that tries every minute. Compass points and which minutes are backward are only tested too.
-
-**The page draws what was laid out.** That's only tested. For the presets and for generated designs, the tests read back every line, numeral, serpent and star in the field, and each numeral's ink, and compare them with the layout. On a crowded plate, they read back the glow at each hour.
-
-Finding the backward spells is only tested, against Mercury's and against a plain model that watches which way the sun moves. So is everything that the page says, and that a spell which the plate doesn't see has a "Go to" button just when another longitude does.
+- Proved: They're in order, no two share a minute, and they alternate, even from the last to the first. If the leaps are safe, the sunrises are just the lit minutes after dark ones, and the sunsets just the dark minutes after lit ones. "Next" is the first after the day, or else the first of all. A record is the longest of its kind, and the earliest of any that tie.
+- Only tested: Picking out a day's list, counting the sunrises, the length of a daylight or a night, the compass points, and which minutes are backward.
 
 ## How it models a world
 
