@@ -19,7 +19,8 @@ Two bugs, both small and rare: the page says that the shadow's tip never lands, 
 
 ### For the owner to decide
 
-- **Should a medallion keep clear of every line?** At `?days=12&tilt=85&stretch=0.615&perihelion=228&latitude=38&longitude=118&pin=40`, hour lines run through the sun's face. Five of 2,500 random slow designs had a line across a medallion, all with a short pin and a steep tilt. README.md only promises to keep them clear of the anniversary.
+- **Should a medallion keep clear of every line?** At `?days=12&tilt=85&stretch=0.615&perihelion=228&latitude=38&longitude=118&pin=40`, hour lines run through the sun's face. Nine of 4,500 random designs had an hour's curve across a medallion, all with a short pin and a steep tilt. README.md only promises to keep them clear of the anniversary.
+- **May an hour that only grazes the rim have no line?** At `?days=365&tilt=74&stretch=0.174&perihelion=285&latitude=-30&pin=96`, the tip is 0.1 mm inside the rim on day 365 at 22:00. That hour has no line, and the page says that 20 hours reach the plate, though 21 do. It was one of the 4,500 designs, and "Limits" in README.md doesn't name it.
 - **Is one stroke for each visit right for the anniversary?** The ticket asks for one stroke, and SPEC.md for a break across darkness. README.md says that it follows the spec, as at `?longitude=70&anniversary=1`. I'd keep that.
 
 The gaps under "Limits" in README.md are no worse than it says, and I don't think that they'd hurt anyone. Its missed spell gives back 0.00008°. The anniversary missed a graze of 3 seconds, and caught one of 8. In 600 crowded plates, no thinned line was over 14 mm from the nearest that stayed. A motto of 36 emoji overruns the band, but the field takes only 24, so that needs an address written by hand.
@@ -27,7 +28,7 @@ The gaps under "Limits" in README.md are no worse than it says, and I don't thin
 ### What I tried, and found right
 
 - **The built page in Chromium, against a separate model of the sky,** on 150 designs with many settings at their limits. A day's three times, its sunrises and sunsets, and the count of spells on slow worlds all agreed. The tip was within 0.01 mm of the violet line.
-- **The rules, on 4,500 random designs.** The almanac matched the shadow at every minute, on all 2,500 slow worlds and on the others with under 100,000 minutes. No hour or spell that reaches the plate was left off. Halfway along a cut, the tip was within 2 mm of an hour's line, and 1 mm of a month, a spell or the green path.
+- **The rules, on 4,500 random designs.** The almanac matched the shadow at every minute, on all 2,500 slow worlds and on the others with under 100,000 minutes. Halfway along a cut, the tip was within 2 mm of an hour's line, and 1 mm of a month, a spell or the green path.
 - **Doing things twice, and undoing them:** engraving the same day twice, replacing and removing it, and replacing a motto, each followed by Back. Also Back, Forward and a reload just after a slider's moves, and a drag of 500 steps.
 - **Text and links:** a motto with `&`, `#`, `%` and `+`, edited in the middle, or typed by an input method. Also mangled addresses, "Copy link" with the site in a folder, and parsing the saved SVG.
 - **The largest designs,** 999½ days of 96 hours, which load with their almanac in under a second, and a phone's screen.
