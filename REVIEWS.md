@@ -32,3 +32,35 @@ The gaps under "Limits" in README.md are no worse than it says, and I don't thin
 - **Doing things twice, and undoing them:** engraving the same day twice, replacing and removing it, and replacing a motto, each followed by Back. Also Back, Forward and a reload just after a slider's moves, and a drag of 500 steps.
 - **Text and links:** a motto with `&`, `#`, `%` and `+`, edited in the middle, or typed by an input method. Also mangled addresses, "Copy link" with the site in a folder, and parsing the saved SVG.
 - **The largest designs,** 999½ days of 96 hours, which load with their almanac in under a second, and a phone's screen.
+
+## 2027-01-08, of 1deefd9
+
+A second look at the same code, where the review above didn't go. One more bug, small and rare, and of the same kind as the two above, which are still open: the list of spells can deny what the page shows. It took a search to find, and didn't come up in 1,638 random designs.
+
+### Bug
+
+**3. A spell is said to be off the plate, or at night, while the page shows otherwise.**
+- Input: `?days=2&tilt=42&stretch=0.66&perihelion=355&latitude=-68&longitude=125&pin=127`, on day 1 at 18:01.
+- Right answer: a serpent, or at least no words that the shadow is off the plate. A separate model has the tip just inside the rim from 17:59 to 18:03, during the spell of 17:31 to 23:10.
+- The page draws the tip on the plate for those five minutes, and says "It's moving backward!" Right under that, the list says "but the shadow is off the plate", and offers "Go to 14° W". There's no serpent or red line, and the motto is "Unknown to me, the sun turns back".
+- Night goes wrong too. At `?days=1&tilt=30&stretch=0.57&perihelion=335&latitude=-60&longitude=150`, the spell of 20:08 to 23:51 has "but it's night here". Yet Daylight lists "Sunrise 20:51, south, moving backward", and the model agrees that the sun is up for that minute.
+- README.md warns of missed grazes only for the words "never lands" and for the anniversary.
+
+### For the owner to decide
+
+- **Should an hour that's only a point get a tick?** With no tilt and no stretch, as at `?days=365&tilt=0&stretch=0&latitude=40&pin=110`, each hour is a speck inside the bold blue line. The page counts 9 lines, but I could hardly see them at twice the size, so hour 13, which has no numeral, seems to be missing.
+- **May a month's badge be hidden?** At `?days=3&tilt=85&stretch=0&perihelion=270&latitude=90&longitude=150&pin=79`, the pin covers badge 7. Of the 1,638 designs, 6 had a badge under the pin, and 7 had one under a spell's star.
+- **Should Tab always bring its button into sight?** In a window of 1024 × 768, on the first screen, Tab from the Day slider goes to "Sunrise 02:14, northeast", which stays 150 px below the window. The next Tab catches up. It happens at 1280 × 720 too.
+- **Should the chart's key work in a high-contrast theme?** With forced colors, the chart keeps its three colors, but its key loses them, and the tally's bar goes.
+
+### What I tried, and found right
+
+All of it was on the released page, in Chromium.
+
+- **1,638 random designs, read back against a separate model of the sky.** That took in 741 listed spells, with their days, times, degrees given back, serpents and "Go to" buttons. It also took in the months' curves and badges, and the two inks on every fifth hour. No numeral stood on another hour's line and away from its own.
+- **About 1,500 random clicks, keys, Backs and Forwards.** At 483 stops, the plate, shadow, chart, sliders and words were just as on a fresh load of that address at that day and minute.
+- **Playback:** "Watch" and "Go to", engraving while the days play, and changing to a one-day world while they do. Memory held steady over 40 seconds of the longest year.
+- **The almanac** with its worker blocked or missing, through 60 changes about 200 ms apart, and on the largest skies whose sun skims the horizon or whose tip skims the rim. Also clicks in the chart's corners and on its dot.
+- **Leaving the page and coming back,** with and without the browser's cache, and saving the SVG while zoomed in on a plate that's still growing.
+- **Mottoes** in Arabic, Hebrew and Greek, with combining accents, and of 48 W's or ß's. Also Undo in that field.
+- **Thirteen window sizes,** from 320 to 1,920 px wide, none of which scrolls sideways, and scrolling by touch over the plate.
