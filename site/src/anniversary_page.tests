@@ -3,7 +3,7 @@ import test_tabs { BrowserTab, becomes_true, css, open_tab }
 import ./design { Design, Setting }
 import ./point { Point, center }
 import ./presets { Preset }
-import ./read_back { expect_drawn, strokes }
+import ./read_back { expect_drawn, pin_foot, saved_plate, strokes }
 import ./tracing
 
 with test_tabs
@@ -123,20 +123,11 @@ fn engrave(tab: BrowserTab, day: Int) {
   tab.click("Engrave this day")
 }
 
-fn pin_foot(tab: BrowserTab) -> Point {
-  Point { x: 0.0, y: tab.attribute(css(".marks + circle"), "cy")?.to_float() else panic("no pin") }
-}
-
 // How far north of the pin the line is, where the tip is on it at 12:00.
 fn north_at_noon(tab: BrowserTab) -> F64 {
   tip = tip_at(tab, 720) else panic("the tip should be on the plate")
   expect only_stroke(tab).any(point => point.distance_to(tip) < 0.1)
   (pin_foot(tab).y - tip.y).round()
-}
-
-fn saved_plate(tab: BrowserTab) -> Text {
-  tab.click("Save as SVG")
-  (tab.downloads().last() else panic("nothing was saved")).body.utf8_lossy()
 }
 
 test "Earth's day 100 is engraved from the west rim to the east, and Back takes it away" {

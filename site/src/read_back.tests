@@ -57,3 +57,12 @@ pub fn expect_drawn(tab: BrowserTab, selector: Str, cuts: [Segment]) {
     expect from.distance_to(cuts[at].from.point) < 0.01 and to.distance_to(cuts[at].to.point) < 0.01
   }
 }
+
+pub fn pin_foot(tab: BrowserTab) -> Point {
+  Point { x: 0.0, y: tab.attribute(css(".marks + circle"), "cy")?.to_float() else panic("no pin") }
+}
+
+pub fn saved_plate(tab: BrowserTab) -> Text {
+  tab.click("Save as SVG")
+  (tab.downloads().last() else panic("nothing was saved")).body.utf8_lossy()
+}
