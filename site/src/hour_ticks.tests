@@ -1,7 +1,9 @@
 // The ticks that show the hours of a world with no seasons.
 import test_tabs { BrowserTab, css, open_tab }
+import ./design { Design }
+import ./labels
 import ./point { Point, center }
-import ./read_back { pin_foot, saved_plate }
+import ./read_back { on_sliders, open_design, pin_foot, place_of, saved_plate, strokes }
 
 with test_tabs
 
@@ -59,4 +61,46 @@ test "Mercury has eleven ticks, and those of VII and XVII stop at the rim" {
     expect top.distance_to(center).is_near(380.0, 1e-6) and bottom.distance_to(center) < 380.0
     expect 6.0 <= bottom.y - top.y < 12.0
   }
+}
+
+type TenthsOfADegree = Int where 0 <= it <= 9
+
+test "under 1° of tilt, each hour that has a line has a tick on it, and no other hour does" (
+  wanted: Design,
+  tilt: TenthsOfADegree,
+) {
+  set_time_limit(5m)
+  var design = on_sliders(wanted)
+  design.set(:tilt, F64(tilt) / 10.0)
+  tab = open_design(design)
+  expect tab.count(css(".tick")) == tab.count(css(".hour"))
+  expect explains_ticks(tab) == (tab.count(css(".hour")) > 0)
+
+  numerals = tab.texts(css(".numeral"))
+  for hour in 1..=design.hours {
+    if tab.count(css(".hour-{hour}")) == 0 { continue }
+
+    (top, bottom) = tick_of(tab, hour)
+    marks = ["climbing", "sinking"]
+      .flat_map(half => strokes(tab.attribute(css(".hour-{hour} .{half}"), "d")))
+      .flat_map(stroke => stroke)
+    expect marks.any(
+      mark => reaches_out_from(mark, top, -6.0) and reaches_out_from(mark, bottom, 6.0)
+    )
+
+    // A numeral stands 15 mm from its mark, or up to 45 mm if it's in the ring.
+    at = numerals.find(labels.roman(hour)) else continue
+    place = place_of(tab.attribute(css(".numeral:nth-of-type({at + 1})"), "transform"))
+    expect place.distance_to_segment(top, bottom)
+      < if place.distance_to(center) > 400.0 { 45.01 } else { 15.01 }
+  }
+}
+
+// Whether the end is so far south of the mark, or short of that and on the rim. The page gives a
+// mark to a hundredth of a millimeter.
+fn reaches_out_from(mark: Point, end: Point, south: F64) -> Bool {
+  full = Point { x: mark.x, y: mark.y + south }
+  end.distance_to(center) < 380.0 + 1e-6
+    and (end.distance_to(full) < 0.01
+      or (end.distance_to(center) > 380.0 - 1e-6 and end.distance_to_segment(mark, full) < 0.01))
 }
