@@ -18,6 +18,7 @@ To see an example, add its query to the page's address.
 - **A slow world's curves serve every longitude.** If its sky repeats within 12 days, a note says so. The note points to the green path if that has a mark, and otherwise suggests another longitude, as at `?days=1&tilt=30&stretch=0&latitude=75`. If nothing is marked, there's no note, nor if the anniversary catches a graze of the rim that's too brief for the green path. The legend lists the green path only when it has a mark.
 - **Numerals needn't go round in order,** so `?latitude=53` reads XI, IV, XII, V. A numeral is pale and italic when it stands in the ring, and its hour's line meets the rim under it in the pale ink of summer to winter. If the line meets the rim there twice, the nearer end counts. Every other numeral is dark and upright. The legend explains the pale ones when there are any.
 - **Under 1° of tilt there are no seasons to tell apart,** so no month has a badge and no numeral is pale. The months' curves stay.
+- **There an hour's line may be just a speck, so it gets a dark tick,** 12 mm long, which runs north and south and stops at the rim. It's centered on the mark that the numeral stands beside, or would if it had room. The legend explains ticks when there are any, and the saved SVG has them.
 - **A line under the sliders says when the first year begins,** by this dial's own day and clock.
 - **A dark sun whose depth rounds to 0° is said to be on the horizon.** The moment is still dark.
 - **Serpents make way for each other.** A serpent rings the middle mark of its red stretch. If one from earlier in the list of spells is within a serpent's width, 88 mm, it moves to the nearest of its own marks that's clear of all those. If there's none, it stays.
@@ -83,6 +84,10 @@ These gaps are shared by the rules below:
 **A numeral is pale just when it stands at the rim on the pale half of its own hour, with at least 1° of tilt.**
 - Proved: A numeral is pale just when the tilt is at least 1°, it's in the ring, and the nearest end of its line that's under it is pale. Under 1°, there are still 12 months, and none has a badge.
 - Only tested: Finding where a line meets the rim, which half of the year a cut is in, and that months get their badges from 1° up.
+
+**Under 1° of tilt, an hour has a tick just when it has a line, and the tick is on one of its own marks.**
+- Proved: An hour on the plate has a tick just when the tilt is under 1° and its line wasn't thinned out. The tick's middle is one of that hour's marks.
+- Only tested: That it's the numeral's mark, and the tick's length, direction and stop at the rim.
 
 **The page never points to a green path that isn't on the plate.**
 - Proved: The check behind the note and the legend finds a green path just when that path has a mark. It suggests another longitude just when the green path and any anniversary have no mark, and some other curve has one.

@@ -17,12 +17,26 @@ const most_days_with_trail = 12
 // How many hours the planet's people divide their day into.
 pub type Hours = Int where 6 <= it <= 96
 
-pub data HourLine {
-  key hour: Int,
-  curve: Curve,
-  numeral: Numeral,
-  is_numeral_pale: Bool,
-  detail: Detail,
+pub type HourLine {
+  pub readonly key hour: Int,
+  pub readonly curve: Curve,
+  // The mark that its numeral stands beside, or would if it had room.
+  anchor: Point,
+  pub readonly numeral: Numeral,
+  pub readonly is_numeral_pale: Bool,
+  pub readonly detail: Detail,
+}
+  claim any sample in @curve.samples { identical(sample.fate, :marked(@anchor)) }
+
+// With no seasons, an hour's line may be just a speck. This is the middle of the tick that shows
+// it.
+pub fn HourLine.tick(self, dial: Dial) -> Point? {
+  claim (result is not none) == (dial.world.tilt < 1.0 and @detail != :left_out)
+  claim if result is some(middle) {
+    any sample in @curve.samples { identical(sample.fate, :marked(middle)) }
+  }
+
+  if dial.world.has_seasons() or @detail == :left_out { none } else { @anchor }
 }
 
 // The first moment of a month. Its badge is left off if there's no room, or there are no seasons.
@@ -171,7 +185,14 @@ fn hour_lines(dial: Dial, curves: [Curve]) -> List<HourLine> {
     cuts = curve.segments().map(cut => (cut.from.point, cut.to.point))
     candidates.push(Candidate { root: root.point, tip: tip.point, cuts, label: numeral.frame() })
     is_numeral_pale = numeral.is_pale(dial, curve)
-    lines.push(HourLine { hour, curve, numeral, is_numeral_pale, detail: :labeled })
+    lines.push(HourLine {
+      hour,
+      curve,
+      anchor: anchor.point,
+      numeral,
+      is_numeral_pale,
+      detail: :labeled,
+    })
   }
 
   details = thinning.thin(candidates)

@@ -58,7 +58,23 @@ view Hour(line: HourLine, dial: Dial) {
   <g class="hour hour-{line.hour}" stroke-width={if line.detail == :labeled { 1.6 } else { 1.0 }}>
     <path class="sinking" d={paths.of_cuts(sinking)} stroke={inks.pale_ink}/>
     <path class="climbing" d={paths.of_cuts(climbing)} stroke={inks.ink}/>
+    if line.tick(dial) is some(middle) { <HourTick middle={middle}/> }
   </g>
+}
+
+view HourTick(middle: Point) {
+  (north, south) = labels.tick_ends(middle)
+
+  <line
+    class="tick"
+    x1={north.x}
+    y1={north.y}
+    x2={south.x}
+    y2={south.y}
+    stroke={inks.ink}
+    stroke-width="2"
+    stroke-linecap="butt"
+  />
 }
 
 // A pale numeral is in italic too, so that color isn't the only sign.

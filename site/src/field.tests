@@ -37,6 +37,8 @@ fn expect_field(design: Design) {
   // Nothing else is drawn.
   known = ".month, .solstice, .trail, .hour path, .backward, .standstill, .marks .serpent path"
   expect tab.count(css(".marks path")) == tab.count(css(known))
+  expect tab.count(css(".marks line"))
+    == if dial.world.tilt < 1.0 { tab.count(css(".hour")) } else { 0 }
 
   // A browser would fill a path straight across its gaps.
   unfilled = `.marks > [fill="none"] path:not([fill]), .backward[fill="none"]`

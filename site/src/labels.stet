@@ -8,6 +8,7 @@ import ./thinning { Frame }
 // The middle of the ring of numerals that goes round the field.
 const ring_radius = field_radius + 21.0
 const numeral_height = 20.0
+const tick_length = 12.0
 pub const badge_radius = 9.0
 
 // `turn` is in radians, clockwise.
@@ -100,6 +101,15 @@ pub fn roman(number: Int) -> Text {
   tens = ["", "X", "XX", "XXX", "XL", "L", "LX", "LXX", "LXXX", "XC"]
   ones = ["", "I", "II", "III", "IV", "V", "VI", "VII", "VIII", "IX"]
   "{tens[number / 10]}{ones[number % 10]}"
+}
+
+// The north and south ends of an hour's tick, which stops at the rim.
+pub fn tick_ends(middle: Point) -> (Point, Point) {
+  rim = (field_radius * field_radius - middle.x * middle.x).sqrt()
+  (
+    Point { x: middle.x, y: max(middle.y - tick_length / 2.0, -rim) },
+    Point { x: middle.x, y: min(middle.y + tick_length / 2.0, rim) },
+  )
 }
 
 pub fn badge_frame(middle: Point) -> Frame {
