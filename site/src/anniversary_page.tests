@@ -252,7 +252,7 @@ test "the last day of the longest cycle can be engraved" {
 
 test "a visit too brief for the green path is engraved, and no note says that the tip never lands" {
   tab = open_tab("/?days=1&tilt=11&stretch=0.3&perihelion=300&latitude=69&pin=200")
-  expect tab.has_text(css(".own-path"), "never lands")
+  expect tab.has_text(css(".own-path"), "only grazes the rim")
   tab.click("Engrave this day")
   expect legend(tab) == ["Your anniversary, day 1"] and only_stroke(tab).size == 3
   expect tab.count(css(".own-path")) == 0

@@ -1,4 +1,4 @@
-import test_tabs { BrowserTab, css, open_tab }
+import test_tabs { BrowserTab, css, open_tab, wait }
 import ./design { Design }
 import ./read_back { on_sliders, open_design, strokes }
 
@@ -9,6 +9,10 @@ const green_key = "The shadow's own path, day by day"
 const keeps_to_green = "These curves serve every longitude on this latitude. This dial's own shadow keeps to the green path."
 
 const never_lands = "These curves serve every longitude on this latitude. Here the shadow's tip never lands on the plate, so try another longitude."
+
+const only_grazes = "These curves serve every longitude on this latitude. Here the shadow's tip only grazes the rim, so try another longitude."
+
+const bare_advice = "Try a shorter pin, more tilt, or a latitude nearer the equator."
 
 fn has_green_path(tab: BrowserTab) -> Bool {
   tab.count(css(".trail")) == 1 and not strokes(tab.attribute(css(".trail"), "d")).is_empty()
@@ -35,6 +39,37 @@ test "Earth and a bare plate have no note on longitudes, and no green path in th
 test "the note is for a sky that repeats within 12 days" {
   (days, notes) = each(("12", 1), ("13", 0), ("5.5", 1), ("6.5", 0))
   expect open_tab("/?days={days}").count(css(".own-path")) == notes
+}
+
+test "a visit that's too brief for the green path is said to graze the rim" {
+  (query, minute, serpents) = each(
+    ("days=1&tilt=11&stretch=0.3&perihelion=300&latitude=69&pin=200&hours=96", 63 * 60 + 39, 0),
+    ("days=0.5&tilt=10&stretch=0.688&perihelion=360&latitude=-90&longitude=-6&pin=67", 23 * 60, 2),
+  )
+  tab = open_tab("/?{query}")
+  expect tab.texts(css(".own-path")) == [only_grazes]
+  expect not tab.has_text(css("main"), "never lands")
+    and not tab.has_text(css("main"), "No hour reaches")
+  expect tab.count(css(".plate .serpent")) == serpents
+  tab.type("Clock", "{minute}")
+  expect tab.count(css(".tip")) == 1
+}
+
+test "the notice over a bare plate tells a graze from no landing, even while Daylight catches up" {
+  tab = open_tab("/?days=365&tilt=1&stretch=0.017&perihelion=283&latitude=77.5&pin=105")
+  expect tab.texts(css(".bare-plate"))
+    == ["The sun stays so low here that the shadow's tip never lands on the plate. {bare_advice}"]
+  expect tab.texts(css(".thinned")) == ["No hour is engraved."]
+
+  tab.type("Day", "169")
+  tab.type("Clock", "721")
+  wait(1s)
+  tab.type("Axial tilt", "1.6")
+  expect tab.is_visible("Out of date, catching up…") and tab.count(css(".tip")) == 1
+  expect tab.texts(css(".bare-plate"))
+    == ["The sun stays so low here that the shadow's tip only grazes the rim. {bare_advice}"]
+  expect tab.texts(css(".thinned")) == ["No hour is engraved."]
+  expect not tab.has_text(css("main"), "never lands")
 }
 
 type FewHalfDays = Int where 1 <= it <= 4
