@@ -11,6 +11,7 @@ import ./plate { Plate }
 import ./shadow { Shadow }
 import ./spell_list { SpellList }
 import ./time_bar { TimeBar }
+import ./words
 import ./workshop
 
 const config = site.Config { base: "./" }
@@ -31,6 +32,8 @@ view Page() {
 }
 
 view Sundial() {
+  live why_bare = workshop.engraved.why_bare()
+
   <div id="sundial">
     <Zoomable label="The sundial">
       // A new key starts the animation that grows the curves.
@@ -39,11 +42,8 @@ view Sundial() {
         <Shadow/>
       </div>
     </Zoomable>
-    if workshop.engraved.tally.marked == 0 {
-      <p class="bare-plate" role="status">
-        "The sun stays so low here that the shadow's tip never lands on the plate. "
-        "Try a shorter pin, more tilt, or a latitude nearer the equator."
-      </p>
+    if @why_bare is some(miss) {
+      <p class="bare-plate" role="status">{words.bare_plate_notice(miss)}</p>
     }
   </div>
 }

@@ -5,6 +5,7 @@ import ./design { Design }
 import ./dial { Dial }
 import ./instant { months_in_year }
 import ./labels { Disk, Numeral }
+import ./landing { Miss, lands_at_some_minute }
 import ./point { Point }
 import ./reversal { Reversal, find_reversals }
 import ./tally { Tally }
@@ -43,10 +44,11 @@ pub fn HourLine.tick(self, dial: Dial) -> Point? {
 pub data MonthLine { key month: Int, curve: Curve, badge: Point? }
 
 // The curves serve every longitude, so a slow dial's own shadow may never touch them.
-pub type OwnPath = on_plate | never_lands
+pub type OwnPath = on_plate | missed(Miss)
 
 pub data Engraving {
   dial: Dial,
+  hours_in_day: Hours,
   // Only the hours that ever reach the plate.
   hours: List<HourLine>,
   months: List<MonthLine>,
@@ -60,7 +62,7 @@ pub data Engraving {
 
 pub fn Engraving.new(dial: Dial, hours_in_day: Hours, chosen_day: DayNumber? = none) -> Engraving {
   // Every curve on the plate is this dial's own shadow, and so is only marked in sunlight.
-  claim identical(result.dial, dial)
+  claim identical(result.dial, dial) and result.hours_in_day == hours_in_day
   claim every line in result.hours { line.curve.is_cast_by(dial) }
   claim every line in result.months { line.curve.is_cast_by(dial) and line.is_badge_on_a_mark() }
   claim every curve in result.solstices { curve.is_cast_by(dial) }
@@ -105,24 +107,56 @@ pub fn Engraving.new(dial: Dial, hours_in_day: Hours, chosen_day: DayNumber? = n
     samples.filter_map(sample => sample.mark()?.point) + numerals.map(numeral => numeral.middle)
   medallions = labels.clearings(used + [dial.pin_foot()])
   tally = Tally(samples)
-  Engraving { dial, hours, months, solstices, trail, anniversary, reversals, medallions, tally }
+  Engraving {
+    dial,
+    hours_in_day,
+    hours,
+    months,
+    solstices,
+    trail,
+    anniversary,
+    reversals,
+    medallions,
+    tally,
+  }
 }
+
+fn Engraving.design(self) -> Design { Design { dial: @dial, hours: @hours_in_day } }
 
 // This is none if the world is too fast to have a trail, or if the plate is bare. It's also none if
 // the tip lands so briefly that only the anniversary's closer samples see it.
 pub fn Engraving.own_path(self) -> OwnPath? {
   // Nobody is pointed to a trail that isn't on the plate.
   claim (result == :on_plate) == (@trail is some(curve) and curve.has_a_mark())
-  claim (result == :never_lands)
+  claim (result is some(:missed(_)))
     == (@trail is some(curve)
       and not curve.has_a_mark()
       and @tally.marked > 0
       and not (@anniversary is some(line) and line.curve.has_a_mark()))
 
+  claim if result is some(:missed(miss)) { @is_true_to_say(miss) }
+
   curve = try @trail
   if not curve.marks().is_empty() { return :on_plate }
   if @anniversary is some(line) and line.has_line() { return none }
-  if @tally.marked > 0 { :never_lands } else { none }
+  if @tally.marked > 0 { :missed(@miss()) } else { none }
+}
+
+// This is none if anything is marked.
+pub fn Engraving.why_bare(self) -> Miss? {
+  claim (result is none) == (@tally.marked != 0)
+  claim if result is some(miss) { @is_true_to_say(miss) }
+
+  if @tally.marked == 0 { @miss() } else { none }
+}
+
+fn Engraving.miss(self) -> Miss { :never_lands }
+
+// The tip is said never to land just when no minute shows it on the plate, and no serpent does.
+spec fn Engraving.is_true_to_say(self, miss: Miss) -> Bool {
+  (miss == :never_lands)
+    == (not lands_at_some_minute(@design())
+      and every reversal in @reversals { reversal.ornament is none })
 }
 
 // An hour has no line if it never reaches the plate, or if it was thinned out.

@@ -3,6 +3,7 @@ import ./almanac { Almanac, Crossing, Span }
 import ./design { Design, Light, Setting }
 import ./dial { Dial, Fate }
 import ./engraving { OwnPath }
+import ./landing { Miss }
 import ./reversal { Reversal }
 import ./sky { Sun }
 import ./spells { Spell }
@@ -101,10 +102,20 @@ pub fn spell_story(world: World, reversal: Reversal) -> Text {
 pub fn own_path_note(path: OwnPath) -> Text {
   ending = match path {
     :on_plate => "This dial's own shadow keeps to the green path."
-    :never_lands => "Here the shadow's tip never lands on the plate, so try another longitude."
+    :missed(miss) => "Here the shadow's tip {missing(miss)}, so try another longitude."
   }
 
   "These curves serve every longitude on this latitude. {ending}"
+}
+
+pub fn bare_plate_notice(miss: Miss) -> Text {
+  advice = "Try a shorter pin, more tilt, or a latitude nearer the equator."
+  "The sun stays so low here that the shadow's tip {missing(miss)}. {advice}"
+}
+
+table missing(miss: Miss) -> Str {
+  :only_grazes => "only grazes the rim"
+  :never_lands => "never lands on the plate"
 }
 
 pub fn thinning_report(hours: [Detail]) -> Text {
