@@ -16,6 +16,7 @@ It's written in Stet, whose pages are experimental. It has only been tried in Ch
 To see an example, add its query to the page's address.
 
 - **A slow world's curves serve every longitude.** If its sky repeats within 12 days, a note says so. The note points to the green path if that has a mark, and otherwise suggests another longitude, as at `?days=1&tilt=30&stretch=0&latitude=75`. If nothing is marked, there's no note, nor if the anniversary catches a graze of the rim that's too brief for the green path. The legend lists the green path only when it has a mark.
+- **The tip "never lands" only if no minute of any day is on the plate,** and no serpent marks it there. If its visits are too brief for the green path, or leave the plate bare, that note or the notice over the plate says that it "only grazes the rim", with the same advice. Neither waits for Daylight.
 - **Numerals needn't go round in order,** so `?latitude=53` reads XI, IV, XII, V. A numeral is pale and italic when it stands in the ring, and its hour's line meets the rim under it in the pale ink of summer to winter. If the line meets the rim there twice, the nearer end counts. Every other numeral is dark and upright. The legend explains the pale ones when there are any.
 - **Under 1° of tilt there are no seasons to tell apart,** so no month has a badge and no numeral is pale. The months' curves stay.
 - **There an hour's line may be just a speck, so it gets a dark tick,** 12 mm long, which runs north and south and stops at the rim. It's centered on the mark that the numeral stands beside, or would if it had room. The legend explains ticks when there are any, and the saved SVG has them.
@@ -51,6 +52,7 @@ To see an example, add its query to the page's address.
 ## Limits
 
 - **What comes and goes between two minutes isn't seen by the almanac,** whether it's a glimpse of the sun, a moment of dark or a backward spell.
+- **Nor is it sure to be seen by the words "never lands".** They go by the clock's whole minutes too, so a visit that falls between two may count either way.
 - **The anniversary can miss such a glimpse too,** if the tip grazes the rim for less than a minute.
 - **The slightest spells may be missed.** `?days=6&tilt=81&stretch=0.102&perihelion=202` says that the sun never turns back, though it does, by under a ten-thousandth of a degree.
 - **Lines are compared at their marks.** They run together if they're within 14 mm at each one. With 96 hours and the shortest pin, a line that goes can be nearly 16 mm away between marks.
@@ -91,7 +93,10 @@ These gaps are shared by the rules below:
 
 **The page never points to a green path that isn't on the plate.**
 - Proved: The check behind the note and the legend finds a green path just when that path has a mark. It suggests another longitude just when the green path and any anniversary have no mark, and some other curve has one.
-- Not always true: The page's words "the shadow's tip never lands on the plate", in this note or over a bare plate. They only mean that the samples found no landing, and those can miss a graze of the rim that lasts several minutes. REVIEWS.md has examples.
+
+**The page never says "never lands" when one of its own minutes shows otherwise.**
+- Proved: If the search for a landing leaps over none, the note and the notice have "never lands" just when no minute of any day is on the plate and there's no serpent. Otherwise they have "only grazes the rim".
+- Only tested: That the search leaps over no landing. The tests try every minute of generated slow worlds, and close in on the latitude where the tip last lands.
 
 **Every spell that the plate sees keeps its serpent, on one of its own marks.**
 - Proved: A listed spell has a serpent just when it has a mark, and the serpent is on one of its marks. It's within 88 mm of an earlier serpent only if none of its marks is clear of them all. The search for a place leaves the middle mark only if that's crowded, and then takes the nearest clear one.
@@ -129,7 +134,7 @@ It's all in site/src, with the tests beside the code. read_back.tests has the he
 | The sky | world, orbit, instant, sky, spells |
 | The rules | dial, curve, tally, thinning, reversal |
 | The plate's layout | tracing, anniversary, engraving, labels, point |
-| The almanac | leaps, runs, almanac, chart |
+| The almanac | leaps, runs, landing, almanac, chart |
 | Choices and wording | design, presets, mottoes, words |
 | State | workshop has the design, the motto and the anniversary's day, playback has the time, and daylight has the latest almanac |
 | The picture | plate, field, ornaments, shadow, inks, paths |

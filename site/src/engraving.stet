@@ -5,7 +5,7 @@ import ./design { Design }
 import ./dial { Dial }
 import ./instant { months_in_year }
 import ./labels { Disk, Numeral }
-import ./landing { Miss, lands_at_some_minute }
+import ./landing { Miss, ever_lands, is_no_landing_leapt, lands_at_some_minute }
 import ./point { Point }
 import ./reversal { Reversal, find_reversals }
 import ./tally { Tally }
@@ -150,13 +150,18 @@ pub fn Engraving.why_bare(self) -> Miss? {
   if @tally.marked == 0 { @miss() } else { none }
 }
 
-fn Engraving.miss(self) -> Miss { :never_lands }
+// A spell's samples may catch a graze that falls between two minutes.
+fn Engraving.miss(self) -> Miss {
+  has_serpent = @reversals.any(reversal => reversal.ornament is not none)
+  if has_serpent or ever_lands(@design()) { :only_grazes } else { :never_lands }
+}
 
-// The tip is said never to land just when no minute shows it on the plate, and no serpent does.
+// If the leaps are safe, the tip is said never to land just when no minute shows it on the plate,
+// and no serpent does.
 spec fn Engraving.is_true_to_say(self, miss: Miss) -> Bool {
-  (miss == :never_lands)
-    == (not lands_at_some_minute(@design())
-      and every reversal in @reversals { reversal.ornament is none })
+  has_serpent = any reversal in @reversals { reversal.ornament is not none }
+  is_seen = lands_at_some_minute(@design()) or has_serpent
+  if is_no_landing_leapt(@design()) { (miss == :never_lands) == not is_seen } else { true }
 }
 
 // An hour has no line if it never reaches the plate, or if it was thinned out.

@@ -20,9 +20,8 @@ pub fn leap(design: Design, sun: Sun) -> Int {
   if world.tilt == 0.0 and dial.latitude.abs() == 90.0 { return whole_cycle }
 
   // These are in radians a minute, and the orbit's is at perihelion.
-  mean_orbit = tau / (world.days_per_year() * F64(design.minutes_in_day()))
-  spin = mean_orbit * (world.days_per_year() + 1.0)
-  orbit = mean_orbit * perihelion_haste(world.stretch)
+  spin = mean_orbit(design) * (world.days_per_year() + 1.0)
+  orbit = mean_orbit(design) * perihelion_haste(world.stretch)
 
   (level, polar) = (dial.latitude.to_radians().cos(), dial.latitude.to_radians().sin().abs())
   climb = Drift {
@@ -44,6 +43,28 @@ pub fn leap(design: Design, sun: Sun) -> Int {
   // The last of these minutes is at least one short of that time. The spare one allows for a
   // date's being rounded to a tick, which is at most two thirds of a minute.
   soonest.floor().to_int_clamped(1, whole_cycle)
+}
+
+// How many minutes, beginning with one whose sun doesn't put the tip on the plate, are sure not to.
+// This leaps over whole seasons in which even the noon shadow is too long.
+pub fn leap_to_landing(design: Design, sun: Sun) -> Int {
+  (dial, world) = (design.dial, design.dial.world)
+  slope = dial.latitude.to_radians()
+  declination = (sun.up * slope.sin() + sun.north * slope.cos()).asin()
+
+  // No sun that's farther than this from overhead can put the tip inside even the far rim.
+  lowest = (field_radius + dial.pin_foot().y.abs()).atan2(F64(dial.pin_height))
+  shortfall = (slope - declination).abs() - lowest
+  if shortfall <= 0.0 { return leap(design, sun) }
+
+  // The declination changes fastest at an equinox, and with no tilt it never does.
+  drift = mean_orbit(design) * perihelion_haste(world.stretch) * world.tilt.to_radians().sin()
+  max(leap(design, sun), (shortfall / drift).floor().to_int_clamped(1, design.minutes_in_cycle()))
+}
+
+// In radians a minute.
+fn mean_orbit(design: Design) -> F64 {
+  tau / (design.dial.world.days_per_year() * F64(design.minutes_in_day()))
 }
 
 // The least time that it can take, if `east` starts as given and grows at the sun's top speed.

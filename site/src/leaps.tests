@@ -40,6 +40,23 @@ test "nor does one on a slow world, where the orbit moves the sun as much as the
   }
 }
 
+type FewHalfDays = Int where 1 <= it <= 24
+
+test "no leap toward a landing passes over one" (wanted: Design, half_days: FewHalfDays) {
+  set_time_limit(120s)
+  var design = on_sliders(wanted)
+  design.dial.world.half_days = half_days
+
+  var next_landing: Int? = none
+  for minute in reverse 0..design.minutes_in_cycle() {
+    if light_at(design, minute) == :on_plate {
+      next_landing = minute
+    } else if next_landing is some(landing) {
+      expect minute + leap_to_landing(design, design.sun_at(minute)) <= landing
+    }
+  }
+}
+
 // These are the slowest dials to survey, since the sun or the tip lingers at an edge every day.
 test "the longest cycle is crossed in few leaps, even by a sun that skims the horizon or the rim" {
   set_time_limit(120s)

@@ -119,7 +119,7 @@ table missing(miss: Miss) -> Str {
 }
 
 pub fn thinning_report(hours: [Detail]) -> Text {
-  if hours.is_empty() { return "No hour reaches the plate." }
+  if hours.is_empty() { return "No hour is engraved." }
 
   labeled = hours.count(detail => detail == :labeled)
   if labeled == hours.size {
