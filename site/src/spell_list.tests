@@ -1,4 +1,6 @@
 import test_tabs { css, open_tab, wait }
+import ./point { Point }
+import ./read_back { strokes }
 
 with test_tabs
 
@@ -107,4 +109,39 @@ test "Back from a spell's viewpoint returns to the longitude that was set by key
   expect tab.value("Longitude") == "180"
   tab.back()
   expect tab.value("Longitude") == "1"
+}
+
+test "a spell with five minutes on the plate has its serpent, red line and Watch" {
+  tab = open_tab("/?days=2&tilt=42&stretch=0.66&perihelion=355&latitude=-68&longitude=125&pin=127")
+  expect tab.texts(css(".spell .when")) == ["Day 1, 17:31 to 23:10"]
+  expect tab.texts(css(".spell small")) == ["The sun gives back 58.4°. A serpent marks the place."]
+  expect tab.texts(css(".spell button")) == ["Watch"]
+  expect tab.texts(css(".motto")) == ["ETIAM SOL RETRO CEDIT"]
+  expect tab.count(css(".plate .serpent")) == 1
+
+  [red] = strokes(tab.attribute(css(".backward"), "d")) else panic("there should be one stroke")
+  for minute in 17 * 60 + 59..=18 * 60 + 3 {
+    tab.type("Clock", "{minute}")
+    [x, y] = ["cx", "cy"].filter_map(name => tab.attribute(css(".tip"), name)?.to_float())
+      else panic("the tip has no place")
+    expect List
+      .filled_by(red.size - 1, at => Point { x, y }.distance_to_segment(red[at], red[at + 1]))
+      .any(gap => gap < 1.0)
+  }
+}
+
+test "a spell with one lit minute isn't called night" {
+  tab = open_tab("/?days=1&tilt=30&stretch=0.57&perihelion=335&latitude=-60&longitude=150")
+  wait(1s)
+  expect tab.is_visible("Sunrise 20:51, south, moving backward")
+  expect tab.texts(css(".spell .when")) == ["Day 1, 20:08 to 23:51"]
+  expect tab.texts(css(".spell small"))
+    == ["The sun gives back 66.4°, but the shadow is off the plate."]
+  expect tab.count(css(".plate .serpent")) == 0
+}
+
+test "Ouroboros's spell of day 2 is still at night" {
+  tab = open_tab("/")
+  expect tab.texts(css(".spell .when"))[1].starts_with("Day 2")
+  expect tab.texts(css(".spell small"))[1].ends_with(", but it's night here.")
 }
