@@ -177,7 +177,7 @@ fn Almanac.end_of(self, at: Int) -> Int {
 }
 
 pub fn Almanac.is_backward_at(self, minute: Int) -> Bool {
-  @spells.any(spell => @is_in(spell, minute))
+  @spells.any(spell => @design.is_in(spell, minute))
 }
 
 // The whole minutes of each backward spell that has any. In a cycle of two years, each comes twice.
@@ -185,11 +185,7 @@ pub fn Almanac.backward_spans(self) -> List<Span> {
   var spans = List<Span>()
   for year in 0..@design.dial.world.cycle_years() {
     for spell in @spells {
-      // A minute's date is rounded to a tick, which can move it into the spell or out of it.
-      var start = @minute_at(spell.start + F64(year)), end = @minute_at(spell.end + F64(year)) + 2
-      while start < end and not @is_in(spell, start) { start += 1 }
-      while start < end and not @is_in(spell, end - 1) { end -= 1 }
-
+      (start, end) = @design.minutes_of(spell.in_year(year))
       if start < end {
         spans.push(Span { start: start % @design.minutes_in_cycle(), length: end - start })
       }
@@ -197,12 +193,4 @@ pub fn Almanac.backward_spans(self) -> List<Span> {
   }
 
   spans
-}
-
-fn Almanac.is_in(self, spell: Spell, minute: Int) -> Bool {
-  spell.covers(@design.instant_of(minute % @design.minutes_in_cycle()).year_part())
-}
-
-fn Almanac.minute_at(self, years: F64) -> Int {
-  (@design.dial.days_at(years) * F64(@design.minutes_in_day())).floor().to_int_clamped()
 }

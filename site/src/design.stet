@@ -3,6 +3,7 @@ import ./dial { Dial, Fate }
 import ./engraving { Hours }
 import ./instant { Instant }
 import ./sky { Sun }
+import ./spells { Spell }
 
 pub data Design { dial: Dial, hours: Hours = 24 }
 
@@ -67,6 +68,25 @@ pub fn Design.instant_of(self, minute: Int) -> Instant {
 }
 
 pub fn Design.sun_at(self, minute: Int) -> Sun { @dial.sun(@instant_of(minute)) }
+
+// The whole minutes of a spell, from the first up to one that's left out. They count on past the
+// end of the cycle.
+pub fn Design.minutes_of(self, spell: Spell) -> (Int, Int) {
+  // A minute's date is rounded to a tick, which can move it into the spell or out of it.
+  var start = @minute_at(spell.start), end = @minute_at(spell.end) + 2
+  while start < end and not @is_in(spell, start) { start += 1 }
+  while start < end and not @is_in(spell, end - 1) { end -= 1 }
+
+  (start, end)
+}
+
+pub fn Design.is_in(self, spell: Spell, minute: Int) -> Bool {
+  spell.covers(@instant_of(minute % @minutes_in_cycle()).year_part())
+}
+
+fn Design.minute_at(self, years: F64) -> Int {
+  (@dial.days_at(years) * F64(@minutes_in_day())).floor().to_int_clamped()
+}
 
 pub fn light_of(fate: Fate) -> Light {
   match fate {

@@ -67,6 +67,7 @@ pub fn Engraving.new(dial: Dial, hours_in_day: Hours, chosen_day: DayNumber? = n
   claim every line in result.months { line.curve.is_cast_by(dial) and line.is_badge_on_a_mark() }
   claim every curve in result.solstices { curve.is_cast_by(dial) }
   claim every reversal in result.reversals { reversal.curve.is_cast_by(dial) }
+  claim every reversal in result.reversals { reversal.agrees_with_its_minutes(result.design()) }
   claim if result.trail is some(curve) { curve.is_cast_by(dial) }
   claim if result.anniversary is some(line) {
     line.is_traced_on(Design { dial, hours: hours_in_day })
@@ -93,8 +94,9 @@ pub fn Engraving.new(dial: Dial, hours_in_day: Hours, chosen_day: DayNumber? = n
     none
   }
 
-  reversals = find_reversals(dial)
-  anniversary = chosen_day.map(day => Anniversary(Design { dial, hours: hours_in_day }, day))
+  design = Design { dial, hours: hours_in_day }
+  reversals = find_reversals(design)
+  anniversary = chosen_day.map(day => Anniversary(design, day))
 
   var samples = hour_curves.flat_map(curve => curve.samples)
   samples += months.flat_map(line => line.curve.samples)

@@ -1,6 +1,8 @@
 import ./curve { Curve, Mark }
+import ./design { Design, Light }
 import ./dial { Dial }
 import ./point { Point }
+import ./runs { shown }
 import ./spells { Spell }
 import ./tracing
 
@@ -19,6 +21,26 @@ pub type Reversal {
     any sample in @curve.samples { identical(sample.fate, :marked(place)) }
   }
 
+// The best light that the spell has at this dial, which is what the list says of it.
+pub fn Reversal.light(self) -> Light {
+  claim (result == :on_plate) == (@ornament is not none)
+
+  if @ornament is not none { return :on_plate }
+  if @curve.samples.all(sample => sample.fate is :dark) { :dark } else { :off_plate }
+}
+
+// A spell with a minute on the plate has its serpent, and one with a lit minute isn't at night.
+pub spec fn Reversal.agrees_with_its_minutes(self, design: Design) -> Bool {
+  (start, end) = design.minutes_of(@spell)
+  every minute in start..end {
+    match shown(design, minute % design.minutes_in_cycle()) {
+      :on_plate => @light() == :on_plate
+      :off_plate => @light() != :dark
+      :dark => true
+    }
+  }
+}
+
 // A longitude where a dial would mark some of the spell, if there is one. At any moment the tip is
 // nearest the center where the sun is highest, so that's the one place to try for each moment.
 pub fn Reversal.viewpoint(self, dial: Dial) -> F64? {
@@ -35,8 +57,9 @@ fn noon_view(dial: Dial, years: F64) -> F64? {
   if moved.fate(moved.instant_at(moved.days_at(years))) is :marked(_) { longitude } else { none }
 }
 
-pub fn find_reversals(dial: Dial) -> List<Reversal> {
-  claim every reversal in result { reversal.curve.is_cast_by(dial) }
+pub fn find_reversals(design: Design) -> List<Reversal> {
+  claim every reversal in result { reversal.curve.is_cast_by(design.dial) }
+  claim every reversal in result { reversal.agrees_with_its_minutes(design) }
 
   // A serpent lies on an earlier one only if it would at every one of its marks.
   claim every at, reversal in result {
@@ -46,8 +69,8 @@ pub fn find_reversals(dial: Dial) -> List<Reversal> {
   }
 
   var reversals = List<Reversal>()
-  for spell in spells_in_order(dial) {
-    curve = tracing.during(dial, spell)
+  for spell in spells_in_order(design.dial) {
+    curve = tracing.during(design.dial, spell)
     ornament = serpent_place(curve.marks(), reversals.filter_map(earlier => earlier.ornament))
     reversals.push(Reversal { spell, curve, ornament })
   }
@@ -60,9 +83,7 @@ fn spells_in_order(dial: Dial) -> List<Spell> {
   yearly = spells.find(dial.world)
   var found = List<Spell>()
   for year in 0..dial.world.cycle_years() {
-    for first in yearly {
-      found.push(Spell { start: first.start + F64(year), end: first.end + F64(year) })
-    }
+    for first in yearly { found.push(first.in_year(year)) }
   }
 
   found.sorted_by(spell => dial.days_at(spell.start).floor_mod(F64(dial.world.cycle_days())))

@@ -17,6 +17,11 @@ pub fn Spell.length(self) -> F64 { @end - @start }
 
 pub fn Spell.covers(self, years: F64) -> Bool { (years - @start).floor_mod(1.0) < @length() }
 
+// The same spell, so many years later.
+pub fn Spell.in_year(self, year: Int) -> Spell {
+  Spell { start: @start + F64(year), end: @end + F64(year) }
+}
+
 // How many degrees the sun gives back, measured round the pole.
 pub fn Spell.retreat(self, world: World) -> F64 {
   eastward = right_ascension(world, @end) - right_ascension(world, @start)

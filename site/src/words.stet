@@ -88,12 +88,10 @@ fn clock_at(design: Design, years: F64) -> Text {
 
 pub fn spell_story(world: World, reversal: Reversal) -> Text {
   retreat = reversal.spell.retreat(world)
-  ending = if reversal.ornament is not none {
-    ". A serpent marks the place."
-  } else if reversal.curve.samples.all(sample => sample.fate is :dark) {
-    ", but it's night here."
-  } else {
-    ", but the shadow is off the plate."
+  ending = match reversal.light() {
+    :on_plate => ". A serpent marks the place."
+    :off_plate => ", but the shadow is off the plate."
+    :dark => ", but it's night here."
   }
 
   "The sun gives back {if retreat < 0.1 { "under 0.1°" } else { degrees(retreat) }}{ending}"
