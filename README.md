@@ -22,6 +22,7 @@ To see an example, add its query to the page's address.
 - **There an hour's line may be just a speck, so it gets a dark tick,** 12 mm long, which runs north and south and stops at the rim. It's centered on the mark that the numeral stands beside, or would if it had room. The legend explains ticks when there are any, and the saved SVG has them.
 - **A line under the sliders says when the first year begins,** by this dial's own day and clock.
 - **A dark sun whose depth rounds to 0° is said to be on the horizon.** The moment is still dark.
+- **A listed spell with any minute on the plate has its serpent, red line and "Watch".** One with any lit minute is never called night. Its minutes are those that Daylight charts in red.
 - **Serpents make way for each other.** A serpent rings the middle mark of its red stretch. If one from earlier in the list of spells is within a serpent's width, 88 mm, it moves to the nearest of its own marks that's clear of all those. If there's none, it stays.
 
 ## The almanac of daylight
@@ -52,7 +53,8 @@ To see an example, add its query to the page's address.
 ## Limits
 
 - **What comes and goes between two minutes isn't seen by the almanac,** whether it's a glimpse of the sun, a moment of dark or a backward spell.
-- **Nor is it sure to be seen by the words "never lands".** They go by the clock's whole minutes too, so a visit that falls between two may count either way.
+- **It may count either way for "never lands", "off the plate" and "it's night here".** Those words go by the clock's whole minutes too.
+- **"Go to" looks at 97 moments of a spell,** so it may be missing if other longitudes see only a brief graze of the rim.
 - **The anniversary can miss such a glimpse too,** if the tip grazes the rim for less than a minute.
 - **The slightest spells may be missed.** `?days=6&tilt=81&stretch=0.102&perihelion=202` says that the sun never turns back, though it does, by under a ten-thousandth of a degree.
 - **Lines are compared at their marks.** They run together if they're within 14 mm at each one. With 96 hours and the shortest pin, a line that goes can be nearly 16 mm away between marks.
@@ -94,9 +96,10 @@ These gaps are shared by the rules below:
 **The page never points to a green path that isn't on the plate.**
 - Proved: The check behind the note and the legend finds a green path just when that path has a mark. It suggests another longitude just when the green path and any anniversary have no mark, and some other curve has one.
 
-**The page never says "never lands" when one of its own minutes shows otherwise.**
+**The page never says "never lands", or that a spell is off the plate or at night, when one of its own minutes shows otherwise.**
+- Proved: A listed spell with a minute on the plate has a serpent, and isn't called off the plate or night. One with a lit minute isn't called night.
 - Proved: If the search for a landing leaps over none, the note and the notice have "never lands" just when no minute of any day is on the plate and there's no serpent. Otherwise they have "only grazes the rim".
-- Only tested: That the search leaps over no landing. The tests try every minute of generated slow worlds, and close in on the latitude where the tip last lands.
+- Only tested: Which minutes are a spell's, and that the search leaps over no landing. The tests try every minute of generated slow worlds, and close in on the latitudes where the light is briefest.
 
 **Every spell that the plate sees keeps its serpent, on one of its own marks.**
 - Proved: A listed spell has a serpent just when it has a mark, and the serpent is on one of its marks. It's within 88 mm of an earlier serpent only if none of its marks is clear of them all. The search for a place leaves the middle mark only if that's crowded, and then takes the nearest clear one.

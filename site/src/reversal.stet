@@ -70,7 +70,7 @@ pub fn find_reversals(design: Design) -> List<Reversal> {
 
   var reversals = List<Reversal>()
   for spell in spells_in_order(design.dial) {
-    curve = tracing.during(design.dial, spell)
+    curve = tracing.during(design, spell)
     ornament = serpent_place(curve.marks(), reversals.filter_map(earlier => earlier.ornament))
     reversals.push(Reversal { spell, curve, ornament })
   }

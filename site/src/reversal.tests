@@ -14,7 +14,7 @@ type FewHalfDays = Int where 1 <= it <= 8
 type WholeLongitude = Int where -180 <= it <= 180
 
 fn is_seen_from(dial: Dial, longitude: F64, spell: Spell) -> Bool {
-  not tracing.during(Dial { ..dial, longitude }, spell).marks().is_empty()
+  not tracing.during(Design { dial: Dial { ..dial, longitude } }, spell).marks().is_empty()
 }
 
 // Mistakes gather where a spell is about to go out of sight, so this walks from pole to pole.

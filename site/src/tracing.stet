@@ -1,10 +1,11 @@
 // Chooses the moments that each kind of curve samples. They're close enough together that the sun
 // has no time to set and rise again between two that are marked.
 import ./curve { Curve }
-import ./design { Design }
+import ./design { Design, light_of }
 import ./dial { Dial }
 import ./instant { Instant }
 import ./orbit
+import ./runs { shown }
 import ./spells { Spell }
 import ./world { World }
 
@@ -41,11 +42,52 @@ pub fn whole_cycle(dial: Dial) -> Curve {
 }
 
 // The path that it takes from the start of a spell to the end.
-pub fn during(dial: Dial, spell: Spell) -> Curve {
-  claim result.is_cast_by(dial) and not result.is_loop
+pub fn during(design: Design, spell: Spell) -> Curve {
+  claim result.is_cast_by(design.dial) and not result.is_loop
+  claim every minute in design.minutes_of(spell).0..design.minutes_of(spell).1 {
+    any sample in result.samples {
+      light_of(sample.fate) == shown(design, minute % design.minutes_in_cycle())
+    }
+  }
 
-  times = times_during(dial.world, spell)
-  Curve(dial, times.map(years => dial.instant_at(dial.days_at(years))), is_loop: false)
+  (start, end) = design.minutes_of(spell)
+  times = times_during(design.dial.world, spell).map(years => design.dial.days_at(years))
+  stops = with_missed_minutes(design, times, start, end).sorted_by(stop => stop.days)
+  Curve(design.dial, stops.map(stop => stop.instant), is_loop: false)
+}
+
+// A moment to sample, with the time in days that puts it in order.
+data Stop { days: F64, instant: Instant }
+
+// A visit to the plate or a glimpse of the sun can fall between two of the times. So this adds each
+// minute whose light isn't that of the time before it or the one after.
+fn with_missed_minutes(design: Design, times: [F64], start: Int, end: Int) -> List<Stop> {
+  claim every minute in start..end { has_light_of(minute, design, result) }
+
+  dial = design.dial
+  var stops = times.map(days => Stop { days, instant: dial.instant_at(days) })
+  lights = stops.map(stop => light_of(dial.fate(stop.instant)))
+  for minute in start..end {
+    invariant every done in start..minute { has_light_of(done, design, stops) }
+    invariant lights.size <= stops.size
+    invariant every at, light in lights { light == light_of(dial.fate(stops[at].instant)) }
+
+    days = F64(minute) / F64(design.minutes_in_day())
+    instant = design.instant_of(minute % design.minutes_in_cycle())
+    (light, next) = (light_of(dial.fate(instant)), times.partition_point(time => time < days))
+    prove light == shown(design, minute % design.minutes_in_cycle())
+    if lights.get(next - 1) != light and lights.get(next) != light {
+      stops.push(Stop { days, instant })
+    }
+  }
+
+  stops
+}
+
+spec fn has_light_of(minute: Int, design: Design, stops: [Stop]) -> Bool {
+  any stop in stops {
+    light_of(design.dial.fate(stop.instant)) == shown(design, minute % design.minutes_in_cycle())
+  }
 }
 
 // The path that it takes on one day, counted from 0, up to the next midnight. It has each minute
@@ -79,7 +121,8 @@ fn steps_per_minute(design: Design) -> Int {
   (360.0 * turns_in_day / F64(design.minutes_in_day())).ceil().to_int_clamped()
 }
 
-// The times that a spell is sampled at, in years. They're the same for every dial on the world.
+// The times that a spell is usually sampled at, in years. They're the same for every dial on the
+// world.
 pub fn times_during(world: World, spell: Spell) -> List<F64> {
   spread(world, spell.start, spell.end, steps_per_spell) + [spell.end]
 }

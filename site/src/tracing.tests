@@ -28,7 +28,9 @@ test "an hour that's lit all year is an unbroken loop, with no gap at the new ye
 
 test "under the midnight sun, the ends of a spell aren't joined" {
   world = World { half_days: 2, tilt: 80.0, stretch: 0.0, perihelion: 0.0 }
-  expect during(Dial { world, latitude: 90.0 }, spells.find(world)[0]).segments().size == 96
+  expect during(Design { dial: Dial { world, latitude: 90.0 } }, spells.find(world)[0])
+      .segments().size
+    == 96
 }
 
 test "on Mercury, the shadow goes east all day, except in the spell" {
@@ -76,7 +78,7 @@ test "the trail goes once round its cycle, and a spell from its start to its end
   expect time_along(whole_cycle(dial)) == (years * ticks, days * ticks)
 
   for spell in spells.find(dial.world) {
-    curve = during(dial, spell)
+    curve = during(Design { dial }, spell)
     (date, clock) = time_along(curve)
     expect (F64(date) / F64(ticks)).is_near(spell.length(), 1e-6)
     expect (F64(clock) / F64(ticks)).is_near(spell.length() * F64(half_days) / 2.0, 1e-6)
@@ -110,7 +112,8 @@ test "no darkness hides between two joined marks, even with the shortest pin" (
   expect is_lit_throughout(dial, equal_time(dial, at.day_part()))
   expect is_lit_throughout(dial, equal_date(dial, at.year_part()))
   expect is_lit_throughout(dial, whole_cycle(dial))
-  expect spells.find(dial.world).all(spell => is_lit_throughout(dial, during(dial, spell)))
+  expect spells.find(dial.world)
+    .all(spell => is_lit_throughout(dial, during(Design { dial }, spell)))
 }
 
 // A short enough night would slip between any moments that are tried. But the sun is at least this
@@ -189,7 +192,7 @@ test "the sun has no time to set between two samples of a spell, however fast th
       for perihelion in [0.0, 45.0, 90.0] {
         dial = Dial { world: World { half_days, tilt, stretch, perihelion }, latitude: 0.0 }
         for spell in spells.find(dial.world) {
-          expect has_no_time_to_set(dial, during(dial, spell))
+          expect has_no_time_to_set(dial, during(Design { dial }, spell))
           fastest = half_days
         }
       }
