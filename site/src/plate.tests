@@ -1,7 +1,7 @@
 // These read the drawing back, and compare it with figures that were worked out by hand.
-import test_tabs { css, open_tab, wait }
+import test_tabs { BrowserTab, css, open_tab, wait }
 import ./point { Point, center }
-import ./read_back { dark_numerals, pale_numerals, place_of, strokes }
+import ./read_back { dark_numerals, pale_numerals, pin_foot, place_of, strokes }
 
 with test_tabs
 
@@ -22,6 +22,39 @@ test "noon is a figure eight from solstice to solstice, with each half in its ow
   // After midwinter the sun is behind the clock, so the noon shadow is still in the west.
   expect climbing.filter(point => -80.0 < point.y < -15.0).all(point => point.x < 0.0)
   expect sinking.filter(point => -80.0 < point.y < -15.0).all(point => point.x > 0.0)
+}
+
+// Where an hour's dark ink begins and ends, as millimeters east and north of the pin.
+fn dark_ends(tab: BrowserTab, hour: Int) -> (Point, Point) {
+  [dark, pale] = ["climbing", "sinking"].map(half => {
+    strokes(tab.attribute(css(".hour-{hour} .{half}"), "d"))
+  }) else panic("an hour has two halves")
+
+  from_pale = dark
+      .map(stroke => stroke[0])
+      .first_where(start => pale.any(stroke => stroke.last() == start))
+    else panic("it never turns dark")
+  to_pale = pale
+      .map(stroke => stroke[0])
+      .first_where(start => dark.any(stroke => stroke.last() == start))
+    else panic("it never turns pale")
+  foot = pin_foot(tab)
+  (Point { x: from_pale.x, y: foot.y - from_pale.y }, Point { x: to_pale.x, y: foot.y - to_pale.y })
+}
+
+test "on Ouroboros, X and XII change ink on the solstices' curves" {
+  tab = open_tab("/")
+  (midwinter, midsummer) = dark_ends(tab, 10)
+  expect midwinter.x.is_near(-162.0, 0.5) and midwinter.y.is_near(297.0, 0.5)
+  expect midsummer.x.is_near(-77.0, 0.5) and midsummer.y.is_near(-16.0, 0.5)
+
+  (winter_noon, summer_noon) = dark_ends(tab, 12)
+  expect winter_noon.x == 0.0 and summer_noon.x == 0.0
+}
+
+test "an hour that meets the rim just after midwinter has a dark numeral" {
+  tab = open_tab("/?days=365&tilt=26&stretch=0.04&perihelion=270&latitude=37&pin=40")
+  expect tab.texts(css(dark_numerals)).has("VIII") and tab.texts(css(pale_numerals)) == ["XVI"]
 }
 
 test "the fourth month is the equinox's straight line, and the first is the winter solstice" {
