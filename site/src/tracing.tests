@@ -1,5 +1,6 @@
 import ./instant { Tick, ticks }
 import ./point { center }
+import ./sky
 import ./spells
 import ./world { earth, mercury }
 
@@ -114,6 +115,27 @@ test "no darkness hides between two joined marks, even with the shortest pin" (
   expect is_lit_throughout(dial, whole_cycle(dial))
   expect spells.find(dial.world)
     .all(spell => is_lit_throughout(dial, during(Design { dial }, spell)))
+}
+
+// This goes by the sun alone, which is on its way north while its longitude's cosine is positive.
+fn is_summer_coming(dial: Dial, at: Instant) -> Bool {
+  (sky.solar_longitude(dial.world, at.year_part()).cos() > 0.0) == (dial.latitude >= 0.0)
+}
+
+test "an hour's ink is right all along it, but for half a millimeter at a solstice" (
+  dial: Dial,
+  at: Instant,
+) {
+  turns =
+    [dial.midwinter(), dial.midsummer()].map(years => dial.fate(Instant(years, at.day_part())))
+  for cut in equal_time(dial, at.day_part()).segments() {
+    (from, to) = (cut.from.instant, cut.to.instant)
+    for moment in [from, from.halfway_to(to), to] {
+      :marked(tip) = dial.fate(moment) else continue
+      expect cut.is_climbing(dial) == is_summer_coming(dial, moment)
+        or turns.any(turn => turn is :marked(place) and place.distance_to(tip) < 0.5)
+    }
+  }
 }
 
 // A short enough night would slip between any moments that are tried. But the sun is at least this
