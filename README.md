@@ -17,6 +17,7 @@ To see an example, add its query to the page's address.
 
 - **A slow world's curves serve every longitude.** If its sky repeats within 12 days, a note says so. The note points to the green path if that has a mark, and otherwise suggests another longitude, as at `?days=1&tilt=30&stretch=0&latitude=75`. If nothing is marked, there's no note, nor if the anniversary catches a graze of the rim that's too brief for the green path. The legend lists the green path only when it has a mark.
 - **The tip "never lands" only if no minute of any day is on the plate,** and no serpent marks it there. If its visits are too brief for the green path, or leave the plate bare, that note or the notice over the plate says that it "only grazes the rim", with the same advice. Neither waits for Daylight.
+- **An hour's line is dark from midwinter to midsummer,** and pale from midsummer to midwinter. The ink changes on the solstices' curves.
 - **Numerals needn't go round in order,** so `?latitude=53` reads XI, IV, XII, V. A numeral is pale and italic when it stands in the ring, and its hour's line meets the rim under it in the pale ink of summer to winter. If the line meets the rim there twice, the nearer end counts. Every other numeral is dark and upright. The legend explains the pale ones when there are any.
 - **Under 1° of tilt there are no seasons to tell apart,** so no month has a badge and no numeral is pale. The months' curves stay.
 - **There an hour's line may be just a speck, so it gets a dark tick,** 12 mm long, which runs north and south and stops at the rim. It's centered on the mark that the numeral stands beside, or would if it had room. The legend explains ticks when there are any, and the saved SVG has them.
@@ -84,6 +85,10 @@ These gaps are shared by the rules below:
 **Crowded hour labels are thinned before their lines are.**
 - Proved: Thinning takes an hour's numeral just when a more important numeral that stays is in its way. It takes the line as well just when a more important line that stays also runs beside it. On the finished plate, no two numerals' boxes overlap, and an hour is thinned only if another numeral is in its way. Looking up an hour's line, as the glow does, never finds one that was thinned out.
 - Only tested: Which hours are more important, the size of a numeral's box, that boxes which are apart don't count as overlapping, and whether two lines run together. It's also only tested that the finished plate loses a line only beside one that stays.
+
+**An hour's line is dark from midwinter to midsummer, and pale from midsummer to midwinter.**
+- Proved: Tracing an hour samples it at both solstices.
+- Only tested: That each cut has the ink of its season, to within half a millimeter of a solstice. The tests try both ends and the middle of every cut of an hour on generated dials.
 
 **A numeral is pale just when it stands at the rim on the pale half of its own hour, with at least 1° of tilt.**
 - Proved: A numeral is pale just when the tilt is at least 1°, it's in the ring, and the nearest end of its line that's under it is pale. Under 1°, there are still 12 months, and none has a badge.

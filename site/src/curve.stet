@@ -18,9 +18,10 @@ pub fn Sample.mark(self) -> Mark? {
   Mark { instant: @instant, point }
 }
 
-// A cut that spans a solstice belongs to the half of the year that it starts in.
+// This goes by the cut's middle, since an end that's on a solstice could round to either side of
+// it.
 pub fn Segment.is_climbing(self, dial: Dial) -> Bool {
-  dial.is_sun_climbing(@from.instant.year_part())
+  dial.is_sun_climbing(@from.instant.halfway_to(@to.instant).year_part())
 }
 
 // Samples each of the moments, and one more wherever the shadow crosses the edge of the field.

@@ -1,5 +1,6 @@
 import ./curve { Segment }
 import ./point { center }
+import ./read_back { is_before_midsummer }
 import ./world { World, earth, mercury }
 
 const plain = World { half_days: 730, tilt: 0.0, stretch: 0.0, perihelion: 0.0 }
@@ -119,7 +120,7 @@ fn should_be_pale(line: HourLine, dial: Dial) -> Bool {
 
     nearest = point.distance_to(foot)
     cut_from = if before.fate is :marked(_) { before } else { sample }
-    is_pale = not dial.is_sun_climbing(cut_from.instant.year_part())
+    is_pale = not is_before_midsummer(dial, cut_from.instant)
   }
 
   is_pale

@@ -5,7 +5,8 @@ import ./design { Design }
 import ./point { center }
 import ./presets { Preset }
 import ./read_back {
-  dark_numerals, expect_drawn, on_sliders, open_design, pale_numerals, place_of, strokes,
+  dark_numerals, expect_drawn, is_before_midsummer, on_sliders, open_design, pale_numerals,
+  place_of, strokes,
 }
 import ./tracing
 import ./world { World, earth }
@@ -56,7 +57,7 @@ fn expect_hours(tab: BrowserTab, design: Design, lines: [HourLine]) {
   for hour in kept {
     cuts = tracing.equal_time(dial, F64(hour) / F64(design.hours)).segments()
     for (half, is_climbing) in [("climbing", true), ("sinking", false)] {
-      own = cuts.filter(cut => dial.is_sun_climbing(cut.from.instant.year_part()) == is_climbing)
+      own = cuts.filter(cut => is_before_midsummer(dial, cut.from.instant) == is_climbing)
       expect_drawn(tab, ".hour-{hour} .{half}", own)
     }
   }

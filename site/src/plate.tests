@@ -197,8 +197,8 @@ test "a numeral by its hour's midwinter goes by the ink that meets the rim under
     // These two are mirror images, and go on to the rim in opposite inks.
     ("days=6&tilt=47&stretch=0.4&perihelion=90&latitude=19&pin=140", "X", true),
     ("days=6&tilt=47&stretch=0.4&perihelion=90&latitude=19&pin=140", "XIV", false),
-    // The last cut spans midwinter, and is pale all the way to the rim.
-    ("days=40&tilt=40&stretch=0.14&perihelion=271&latitude=8&pin=119", "VIII", true),
+    // Midwinter comes just before the rim, so the last of the line is dark.
+    ("days=40&tilt=40&stretch=0.14&perihelion=271&latitude=8&pin=119", "VIII", false),
   )
   tab = open_tab("/?{query}")
   expect tab.texts(css(if is_pale { pale_numerals } else { dark_numerals })).has(numeral)

@@ -2,6 +2,8 @@
 import test_tabs { BrowserTab, css, open_tab }
 import ./curve { Segment }
 import ./design { Design, Light, Setting }
+import ./dial { Dial }
+import ./instant { Instant, ticks }
 import ./point { Point }
 
 // The nearest design that the sliders can make, which is the one that the page will show.
@@ -25,6 +27,12 @@ pub fn light_at(design: Design, minute: Int) -> Light {
     :off_plate => :off_plate
     :dark => :dark
   }
+}
+
+// Whether the date is from midwinter up to midsummer, which is left out.
+pub fn is_before_midsummer(dial: Dial, at: Instant) -> Bool {
+  (winter, summer) = (Instant(dial.midwinter(), 0.0).date, Instant(dial.midsummer(), 0.0).date)
+  (at.date - winter).floor_mod(ticks) < (summer - winter).floor_mod(ticks)
 }
 
 pub const pale_numerals = `.numeral[fill="#96621f"][font-style="italic"]`

@@ -12,13 +12,27 @@ import ./world { World }
 const steps_per_turn = 240
 const steps_per_spell = 96
 
-// One time of day, on every date.
+// One time of day, on every date. Its ink changes at the solstices, so no cut may span one.
 pub fn equal_time(dial: Dial, day_part: F64) -> Curve {
   claim result.is_cast_by(dial) and result.is_loop
   claim result.has_clock(Instant(0.0, day_part).clock)
+  claim any sample in result.samples { sample.instant == Instant(dial.midwinter(), day_part) }
+  claim any sample in result.samples { sample.instant == Instant(dial.midsummer(), day_part) }
 
   dates = spread(dial.world, 0.0, 1.0, steps_per_turn)
-  Curve(dial, dates.map(years => Instant(years, day_part)), is_loop: true)
+  var instants = dates.map(years => Instant(years, day_part))
+  add_by_date(edit instants, Instant(dial.midwinter(), day_part))
+  add_by_date(edit instants, Instant(dial.midsummer(), day_part))
+  Curve(dial, instants, is_loop: true)
+}
+
+// Puts the moment in its place among others that are in order of date, unless it's there already.
+fn add_by_date(edit instants: List<Instant>, added: Instant) {
+  claim instants.has(added) and every instant in old instants { instants.has(instant) }
+  claim every instant in instants { instant == added or (old instants).has(instant) }
+
+  if instants.has(added) { return }
+  instants.insert(instants.partition_point(instant => instant.date < added.date), added)
 }
 
 // One date, at every time of day.

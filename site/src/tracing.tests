@@ -23,8 +23,10 @@ test "under the midnight sun at a pole, a date is an unbroken circle" {
 
 test "an hour that's lit all year is an unbroken loop, with no gap at the new year" {
   cuts = equal_time(Dial { world: earth, latitude: 42.0 }, 0.5).segments()
-  expect cuts.size == 240
-  for at, cut in cuts { expect cut.to == cuts[(at + 1) % 240].from }
+
+  // It has 240 dates, and the two solstices.
+  expect cuts.size == 242
+  for at, cut in cuts { expect cut.to == cuts[(at + 1) % 242].from }
 }
 
 test "under the midnight sun, the ends of a spell aren't joined" {
