@@ -24,3 +24,29 @@ test "Tab from the Day slider brings the first sunrise into sight" {
   expect tab.is_focused("Sunrise 02:14, northeast")
   expect_focus_in_sight(tab, height)
 }
+
+// The windows have three columns, two and one, and the second design has more buttons in each.
+test "whatever Tab or Shift+Tab reaches is wholly in sight, and so is the plate from a setting" {
+  set_time_limit(5m)
+  (address, width, height) = each(
+    ("/", 1024, 768),
+    ("/", 1280, 720),
+    ("/", 390, 800),
+    ("/?longitude=90&anniversary=1", 1920, 1080),
+    ("/?longitude=90&anniversary=1", 1366, 600),
+    ("/?longitude=90&anniversary=1", 800, 500),
+  )
+  tab = open_window(address, width, height)
+  (first, last) = ("Ouroboros", css(".spell:last-of-type button"))
+  tab.focus(first)
+  for (key, end) in [("tab", last), ("shift+tab", first)] {
+    while not tab.is_focused(end) {
+      tab.press(key)
+      expect_focus_in_sight(tab, height)
+      if tab.count(css(".settings :focus")) == 1 {
+        plate = tab.bounding_box(css(".plate"))
+        expect plate.y >= 0.0 and plate.y + plate.height <= F64(height)
+      }
+    }
+  }
+}
