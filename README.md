@@ -26,6 +26,8 @@ To see an example, add its query to the page's address.
 - **A listed spell with any minute on the plate has its serpent, red line and "Watch".** One with any lit minute is never called night. Its minutes are those that Daylight charts in red.
 - **Serpents make way for each other.** A serpent rings the middle mark of its red stretch. If one from earlier in the list of spells is within a serpent's width, 88 mm, it moves to the nearest of its own marks that's clear of all those. If there's none, it stays.
 
+Whatever Tab or Shift+Tab reaches is scrolled wholly into sight. If it's a setting, the page scrolls no farther than it must, so that the plate stays in sight too.
+
 ## The almanac of daylight
 
 "Daylight", under the Clock and Day sliders, says when the sun rises and sets at this dial's own longitude, for every day on the Day slider. At `?longitude=90` the sun sets, and then comes back up in the southwest.
@@ -59,6 +61,7 @@ To see an example, add its query to the page's address.
 - **The anniversary can miss such a glimpse too,** if the tip grazes the rim for less than a minute.
 - **The slightest spells may be missed.** `?days=6&tilt=81&stretch=0.102&perihelion=202` says that the sun never turns back, though it does, by under a ten-thousandth of a degree.
 - **Lines are compared at their marks.** They run together if they're within 14 mm at each one. With 96 hours and the shortest pin, a line that goes can be nearly 16 mm away between marks.
+- **A very short window can't hold the plate,** as on a phone that's on its side. So when Tab reaches the plate itself, only part of it shows.
 - **A motto is sized by its count of letters,** so more than about 30 emoji run off the ends of the band.
 
 ## The rules it keeps
@@ -146,6 +149,6 @@ It's all in site/src, with the tests beside the code. read_back.tests has the he
 | Choices and wording | design, presets, mottoes, words |
 | State | workshop has the design, the motto and the anniversary's day, playback has the time, and daylight has the latest almanac |
 | The picture | plate, field, ornaments, shadow, inks, paths |
-| The page | app, controls, time_bar, daylight, daylight_chart, orrery, spell_list, guide, keepsake |
+| The page | app, controls, time_bar, daylight, daylight_chart, orrery, spell_list, guide, keepsake, tabbing |
 
 The page uses Stet's look, icons, toasts, tooltips and extra/zoomable. It leaves extra/data_table, since the few spells and sunrises are sentences with a button, and there's nothing to sort or filter. Stet has no part for charts here, so the almanac's is plain SVG.

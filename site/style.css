@@ -11,6 +11,9 @@
   --spell-ink: #e00b2b;
   --font-size: 14px;
   --font-heading: Palatino, "Palatino Linotype", "Times New Roman", serif;
+
+  /* A control that's scrolled into sight has room for its focus ring. */
+  scroll-padding-block: 8px;
 }
 
 body { background: #0a0f20 }

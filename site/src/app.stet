@@ -10,6 +10,7 @@ import ./orrery { Orrery }
 import ./plate { Plate }
 import ./shadow { Shadow }
 import ./spell_list { SpellList }
+import ./tabbing
 import ./time_bar { TimeBar }
 import ./words
 import ./workshop
@@ -17,7 +18,12 @@ import ./workshop
 const config = site.Config { base: "./" }
 
 view Page() {
-  <main class="dark">
+  <main
+    class="dark"
+    on.keydown={tabbing.key_pressed(event.key)}
+    on.pointerdown={tabbing.pointer_pressed()}
+    on.focusin={tabbing.focus_moved()}
+  >
     <header>
       <h1>"Sundials " <span>"for Other Worlds"</span></h1>
       <p class="faint">"Invent a planet, and grow the dial its sun needs."</p>

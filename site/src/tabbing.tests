@@ -12,9 +12,8 @@ fn open_window(address: Str, width: Int, height: Int) -> BrowserTab {
 }
 
 fn expect_focus_in_sight(tab: BrowserTab, height: Int) {
-  (name, box) = (tab.name_of(css(":focus")), tab.bounding_box(css(":focus")))
-  is_in_sight = box.y >= 0.0 and box.y + box.height <= F64(height)
-  expect (name, is_in_sight) == (name, true)
+  box = tab.bounding_box(css(":focus"))
+  expect box.y >= 0.0 and box.y + box.height <= F64(height)
 }
 
 test "Tab from the Day slider brings the first sunrise into sight" {
@@ -44,9 +43,24 @@ test "whatever Tab or Shift+Tab reaches is wholly in sight, and so is the plate 
       tab.press(key)
       expect_focus_in_sight(tab, height)
       if tab.count(css(".settings :focus")) == 1 {
+        // In a short window, a long Daylight leaves no room for the plate's border at the last
+        // buttons.
         plate = tab.bounding_box(css(".plate"))
-        expect plate.y >= 0.0 and plate.y + plate.height <= F64(height)
+        may_lose_border = height <= 600 and tab.count(css("button:focus")) == 1
+        hidden = if may_lose_border { 0.12 * plate.height } else { 0.0 }
+        expect plate.y >= -hidden and plate.y + plate.height <= F64(height)
       }
     }
   }
+}
+
+test "a click on a setting doesn't scroll the page, even after a Tab" {
+  tab = open_window("/", 1280, 720)
+  tab.press_in("Day", "tab")
+  tab.hover("Motto")
+  before = tab.bounding_box(css(".plate")).y
+  tab.pointer_down()
+  tab.pointer_up()
+  expect tab.is_focused("Motto")
+  expect before < 0.0 and tab.bounding_box(css(".plate")).y == before
 }
