@@ -32,7 +32,7 @@ Whatever Tab or Shift+Tab reaches is scrolled wholly into sight. If it's a setti
 
 "Daylight", under the Clock and Day sliders, says when the sun rises and sets at this dial's own longitude, for every day on the Day slider. At `?longitude=90` the sun sets, and then comes back up in the southwest.
 
-- **It goes by the clock's whole minutes,** in the planet's own hours. Each is on the plate, off the plate or dark, as the page shows with the sliders set to it. They aren't among the tally's moments, except on an anniversary.
+- **It goes by the clock's whole minutes,** in the planet's own hours. Each is on the plate, off the plate or dark, as the page shows with the sliders set to it. They aren't among the tally's moments, except on an anniversary, or where a spell's other samples would miss their light.
 - **A sunrise is a lit minute after a dark one,** and a sunset is a dark minute after a lit one. Time runs on through midnight, and the last day runs into day 1.
 - **The day that's showing lists all its sunrises and sunsets,** each with its compass point, and in red if the sun is moving backward. A day with none gives the next, if there ever is one. Every day has its time on the plate, off the plate and dark.
 - **The records** are the count of sunrises, the longest daylight and the longest night. A tie goes to the one that begins first, from day 1 at 00:00. A sun that never rises or never sets has no records.
@@ -61,6 +61,10 @@ Whatever Tab or Shift+Tab reaches is scrolled wholly into sight. If it's a setti
 - **The anniversary can miss such a glimpse too,** if the tip grazes the rim for less than a minute.
 - **The slightest spells may be missed.** `?days=6&tilt=81&stretch=0.102&perihelion=202` says that the sun never turns back, though it does, by under a ten-thousandth of a degree.
 - **Lines are compared at their marks.** They run together if they're within 14 mm at each one. With 96 hours and the shortest pin, a line that goes can be nearly 16 mm away between marks.
+- **A line can cross a medallion,** with a short pin and a steep tilt, as at `?days=12&tilt=85&stretch=0.615&perihelion=228&latitude=38&longitude=118&pin=40`.
+- **An hour that only grazes the rim may have no line,** and then isn't counted among those that reach the plate. That's hour 22 at `?days=365&tilt=74&stretch=0.174&perihelion=285&latitude=-30&pin=96`.
+- **A month's badge can be hidden** by the pin or a spell's star. The pin covers badge 7 at `?days=3&tilt=85&stretch=0&perihelion=270&latitude=90&longitude=150&pin=79`.
+- **In a high-contrast theme,** the chart's key loses its colors, and the tally's bar goes.
 - **A very short window can't hold the plate,** as on a phone that's on its side. So when Tab reaches the plate itself, only part of it shows.
 - **A motto is sized by its count of letters,** so more than about 30 emoji run off the ends of the band.
 
@@ -70,9 +74,9 @@ The plate is made by *sampling* moments. A *mark* is a sampled moment when the t
 
 These gaps are shared by the rules below:
 - **The astronomy is only tested.** That's where the sun stands, where its shadow falls, and when it moves backward. The tests use almanac figures, Mercury's spells, cases worked by hand, and a plain model that watches which way the sun moves.
-- **The proofs about the plate cover only the sampled moments.** They say nothing of what the shadow does between two of them.
+- **The proofs about the plate cover only the sampled moments,** and the clock's whole minutes where a rule names them. They say nothing of what the shadow does in between.
 - **It's only tested that nothing is left off the plate.** That's every hour, month, solstice, spell and green path, each traced at its right time.
-- **All that the page draws and says is only tested.** The proofs stop at the plate's layout and the almanac's figures, and don't rule out a panic. The tests read back each line, numeral, serpent and star, for the presets and for generated designs, and the glow on a crowded plate.
+- **All that the page draws and says is only tested.** The proofs stop at the plate's layout and the almanac's figures, and don't rule out a panic. The tests read back each line, numeral, serpent and star, for the presets and for generated designs, and the glow on a crowded plate. They also Tab through the whole page, both ways, in six sizes of window.
 
 **Marks are made only when the sun lights the plate.**
 - Proved: A moment is dark just when the sun isn't above the horizon. Every mark of every curve is this dial's own shadow, in sunlight and inside the rim. Every cut begins and ends on such a mark, and a month's badge is on one of that month's marks.
@@ -138,7 +142,7 @@ A sky can take 11 million minutes to repeat. So the almanac tries a minute, and 
 
 ## The code
 
-It's all in site/src, with the tests beside the code. read_back.tests has the helpers that read a drawing back, and anniversary_page.tests tries the anniversary on the page.
+It's all in site/src, with the tests beside the code. read_back.tests has the helpers that read a drawing back, and anniversary_page.tests and hour_ticks.tests try the anniversary and the ticks on the page.
 
 | Part | Files |
 |-|-|
