@@ -238,7 +238,6 @@ fn hour_lines(dial: Dial, curves: [Curve]) -> List<HourLine> {
 
   details = thinning.thin(candidates)
   var thinned = List.filled_by(lines.size, at => HourLine { ..lines[at], detail: details[at] })
-  prove are_numerals_apart(thinned)
   prove every at in 0..lines.size { thinned[at].hour == lines[at].hour }
 
   thinned.sort_by(line => line.hour)

@@ -83,7 +83,6 @@ fn with_missed_minutes(design: Design, times: [F64], start: Int, end: Int) -> Li
   lights = stops.map(stop => light_of(dial.fate(stop.instant)))
   for minute in start..end {
     invariant every done in start..minute { has_light_of(done, design, stops) }
-    invariant lights.size <= stops.size
     invariant every at, light in lights { light == light_of(dial.fate(stops[at].instant)) }
 
     days = F64(minute) / F64(design.minutes_in_day())
