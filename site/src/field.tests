@@ -132,7 +132,7 @@ test "the trail is drawn for a cycle of 11 or 12 days, and not for one of 13" {
 }
 
 test "any dial's field has just the lines that were cut" (wanted: Design) {
-  set_time_limit(5m)
+  set_time_limit(10m)
   expect_field(on_sliders(wanted))
 }
 

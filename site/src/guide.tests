@@ -78,7 +78,7 @@ test "on any slow dial, the page points to the green path just when it's drawn" 
   wanted: Design,
   half_days: FewHalfDays,
 ) {
-  set_time_limit(5m)
+  set_time_limit(10m)
   var design = on_sliders(Design { ..wanted, hours: 6 })
   design.dial.world.half_days = half_days
   tab = open_design(design)

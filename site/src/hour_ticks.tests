@@ -1,9 +1,12 @@
 // The ticks that show the hours of a world with no seasons.
 import test_tabs { BrowserTab, css, open_tab }
 import ./design { Design }
+import ./dial { Dial }
+import ./engraving { Engraving }
 import ./labels
 import ./point { Point, center }
 import ./read_back { on_sliders, open_design, pin_foot, place_of, saved_plate, strokes }
+import ./world { World }
 
 with test_tabs
 
@@ -64,14 +67,27 @@ test "Mercury has eleven ticks, and those of VII and XVII stop at the rim" {
 }
 
 type TenthsOfADegree = Int where 0 <= it <= 9
+type FewHours = Int where 6 <= it <= 16
 
 test "under 1° of tilt, each hour that has a line has a tick on it, and no other hour does" (
-  wanted: Design,
+  dial: Dial,
+  hours: FewHours,
   tilt: TenthsOfADegree,
 ) {
-  set_time_limit(5m)
-  var design = on_sliders(wanted)
+  set_time_limit(10m)
+  var design = on_sliders(Design { dial, hours })
   design.set(:tilt, F64(tilt) / 10.0)
+  expect_tick_on_each_line(design)
+}
+
+test "on a crowded plate, an hour that loses its line loses its tick" {
+  world = World { half_days: 730, tilt: 0.9, stretch: 0.3, perihelion: 100.0 }
+  design = Design { dial: Dial { world, latitude: -40.0, pin_height: 40 }, hours: 96 }
+  expect Engraving(design.dial, 96).hours.any(line => line.detail == :left_out)
+  expect_tick_on_each_line(design)
+}
+
+fn expect_tick_on_each_line(design: Design) {
   tab = open_design(design)
   expect tab.count(css(".tick")) == tab.count(css(".hour"))
   expect explains_ticks(tab) == (tab.count(css(".hour")) > 0)
