@@ -66,6 +66,7 @@ Whatever Tab or Shift+Tab reaches is scrolled wholly into sight. If it's a setti
 - **A month's badge can be hidden** by the pin or a spell's star. The pin covers badge 7 at `?days=3&tilt=85&stretch=0&perihelion=270&latitude=90&longitude=150&pin=79`.
 - **In a high-contrast theme,** the chart's key loses its colors, and the tally's bar goes.
 - **A very short window can't hold the plate,** as on a phone that's on its side. So when Tab reaches the plate itself, only part of it shows.
+- **In a window 600 px high,** a day with many sunrises can push the plate's top edge out of sight beside the last buttons.
 - **A motto is sized by its count of letters,** so more than about 30 emoji run off the ends of the band.
 
 ## The rules it keeps
