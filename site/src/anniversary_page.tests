@@ -257,3 +257,21 @@ test "a visit too brief for the green path is engraved, and no note says that th
   expect legend(tab) == ["Your anniversary, day 1"] and only_stroke(tab).size == 3
   expect tab.count(css(".own-path")) == 0
 }
+
+const grazed_plate = "/?days=365&tilt=1.6&stretch=0.017&perihelion=283&latitude=77.5&pin=105"
+
+test "an anniversary that catches a graze takes the notice off a bare plate, and changes its motto" {
+  tab = open_tab("{grazed_plate}&anniversary=170")
+  expect not violet_strokes(tab).is_empty() and tab.count(css(".bare-plate")) == 0
+  expect tab.texts(css(".motto")) == ["HORAS NON NUMERO NISI SERENAS"]
+  expect tab.texts(css(".thinned")) == ["No hour is engraved."]
+}
+
+test "an anniversary that misses the graze leaves the plate bare" {
+  tab = open_tab("{grazed_plate}&anniversary=1")
+  expect tab.count(css(".anniversary")) == 0
+  expect tab.has_text(css(".bare-plate"), "only grazes the rim")
+  expect tab.texts(css(".motto")) == ["SINE SOLE SILEO"]
+  expect legend(tab) == ["On day 1, your anniversary, the shadow's tip never lands on the plate."]
+  expect tab.texts(css(".thinned")) == ["No hour is engraved."]
+}

@@ -1,4 +1,4 @@
-import test_tabs { BrowserTab, css, open_tab }
+import test_tabs { BrowserTab, css, open_tab, wait }
 import ./design { Setting }
 
 with test_tabs
@@ -108,4 +108,32 @@ test "choosing a world twice takes only one Back to undo" {
   tab.click("Mars")
   tab.back()
   expect tab.texts(css(".presets [aria-pressed=true]")) == ["Ouroboros"]
+}
+
+// The column that begins "Just now".
+const last_column = "main > div:has(> :first-child .orrery)"
+
+test "the page has three columns from 1151 px wide, two from 761, and one below that" {
+  tab = open_tab("/")
+  tab.click("Pause the hours")
+  wait(1s)
+  expect tab.texts(css("{last_column} h2"))[0].lower_ascii() == "just now"
+
+  width = each(1151, 1150, 761, 760)
+  tab.resize(width, 900)
+  [plate, daylight, settings, column] = [".plate", ".daylight", ".settings", last_column].map(
+    selector => tab.bounding_box(css(selector))
+  ) else panic("there are four parts")
+
+  if width > 1150 {
+    expect column.width == 290.0 and column.x >= plate.x + plate.width
+  } else if width > 760 {
+    expect column.width == 300.0 and column.x + column.width <= plate.x
+    expect column.x == settings.x and column.y >= settings.y + settings.height
+  } else {
+    for (above, below) in [(plate, daylight), (daylight, settings), (settings, column)] {
+      expect below.y >= above.y + above.height
+      expect (below.x + below.width / 2.0).is_near(above.x + above.width / 2.0, 0.1)
+    }
+  }
 }

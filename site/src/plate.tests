@@ -237,3 +237,30 @@ test "at the pole of an upright planet the sun never rises, so every moment is d
   tab.type("Clock", "720")
   expect tab.count(css(".streak")) == 0
 }
+
+// Each medallion is drawn 100 in radius, and then moved and scaled. Only the compass rose has text.
+test "the sun's face has the roomiest clearing, and the compass rose one across from it" {
+  tab = open_tab("/?days=365&tilt=0&stretch=0&latitude=40&pin=110")
+  medallion = `.plate > g[transform*="scale"]`
+  expect tab.count(css(medallion)) == 2
+  for (selector, south, radius) in [
+    ("{medallion}:not(:has(text))", -200.0, 164.0),
+    ("{medallion}:has(text)", 240.0, 124.0),
+  ] {
+    transform = tab.attribute(css(selector), "transform") else panic("it has no place")
+    scale = transform.cut_text("scale(").1?.strip_suffix(")")?.to_float() else panic("no scale")
+    expect place_of(transform).distance_to(Point { x: 0.0, y: south }) < 1e-6
+    expect (100.0 * scale).is_near(radius, 1e-6)
+  }
+}
+
+test "the braid gains a strand at 30° of tilt, and another at 60°" {
+  (tilt, strands) = each(("29.9", 3), ("30", 4), ("59.9", 4), ("60", 5))
+  expect open_tab("/?tilt={tilt}").count(css(`.plate > g[transform^="rotate"] > path`)) == strands
+}
+
+test "a long motto is cut smaller" {
+  (letters, size) = each((35, "29.00"), (48, "21.67"))
+  tab = open_tab("/?motto={"a".repeat(letters)}")
+  expect tab.attribute(css("text:has(> .motto)"), "font-size")?.to_float()?.to_fixed(2) == size
+}

@@ -145,3 +145,34 @@ test "Ouroboros's spell of day 2 is still at night" {
   expect tab.texts(css(".spell .when"))[1].starts_with("Day 2")
   expect tab.texts(css(".spell small"))[1].ends_with(", but it's night here.")
 }
+
+test "two spells a year are listed four times in a cycle of two years, in the clock's order" {
+  tab = open_tab("/?days=0.5&tilt=80&stretch=0&perihelion=0&latitude=40")
+  expect tab.texts(css(".spell .when")) == [
+    "Day 1, 02:25 to 03:35",
+    "Day 1, 08:25 to 09:35",
+    "Day 1, 14:25 to 15:35",
+    "Day 1, 20:25 to 21:35",
+  ]
+
+  seen = "The sun gives back 69.8°. A serpent marks the place."
+  at_night = "The sun gives back 69.8°, but it's night here."
+  expect tab.texts(css(".spell small")) == [seen, at_night, seen, at_night]
+  expect [1, 2, 3, 4].map(row => tab.texts(css(".spell:nth-of-type({row}) button")).join(""))
+    == ["Watch", "", "Watch", ""]
+  expect tab.count(css(".plate .serpent")) == 2
+
+  // The chart has the whole cycle, and the orbit has one year.
+  wait(1s)
+  expect tab.count(css(".spell-line")) == 4 and tab.count(css(".orrery .backward-arc")) == 2
+}
+
+test "a slight spell is said to give back under 0.1°" {
+  tab = open_tab("/?days=0.5&tilt=0&stretch=0.193")
+  expect tab.texts(css(".spell .when")) == ["Day 1, 11:47 to 12:13", "Day 1, 23:47 to 00:13"]
+  expect tab.texts(css(".spell small")) == [
+    "The sun gives back under 0.1°. A serpent marks the place.",
+    "The sun gives back under 0.1°, but it's night here.",
+  ]
+  expect tab.texts(css(".spell button")) == ["Watch", "Go to 180° E"]
+}
