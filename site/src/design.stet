@@ -1,9 +1,11 @@
 // All that someone can choose about a sundial.
 import ./dial { Dial, Fate }
-import ./engraving { Hours }
 import ./instant { Instant }
 import ./sky { Sun }
 import ./spells { Spell }
+
+// How many hours the planet's people divide their day into.
+pub type Hours = Int where 6 <= it <= 96
 
 pub data Design { dial: Dial, hours: Hours = 24 }
 

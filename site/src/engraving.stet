@@ -15,9 +15,6 @@ import ./tracing
 // With more days than this in a cycle, the shadow's true path would fill the plate.
 const most_days_with_trail = 12
 
-// How many hours the planet's people divide their day into.
-pub type Hours = Int where 6 <= it <= 96
-
 pub type HourLine {
   pub readonly key hour: Int,
   pub readonly curve: Curve,
@@ -47,11 +44,10 @@ pub data MonthLine { key month: Int, curve: Curve, badge: Point? }
 pub type OwnPath = on_plate | missed(Miss)
 
 pub data Engraving {
-  dial: Dial,
-  hours_in_day: Hours,
+  design: Design,
   // Only the hours that ever reach the plate.
-  hours: List<HourLine>,
-  months: List<MonthLine>,
+  hour_lines: List<HourLine>,
+  month_lines: List<MonthLine>,
   solstices: List<Curve>,
   trail: Curve?,
   anniversary: Anniversary?,
@@ -60,30 +56,34 @@ pub data Engraving {
   tally: Tally,
 }
 
-pub fn Engraving.new(dial: Dial, hours_in_day: Hours, chosen_day: DayNumber? = none) -> Engraving {
+pub fn Engraving.new(design: Design, chosen_day: DayNumber? = none) -> Engraving {
+  claim identical(result.design, design)
+
   // Every curve on the plate is this dial's own shadow, and so is only marked in sunlight.
-  claim identical(result.dial, dial) and result.hours_in_day == hours_in_day
-  claim every line in result.hours { line.curve.is_cast_by(dial) }
-  claim every line in result.months { line.curve.is_cast_by(dial) and line.is_badge_on_a_mark() }
-  claim every curve in result.solstices { curve.is_cast_by(dial) }
-  claim every reversal in result.reversals { reversal.curve.is_cast_by(dial) }
-  claim every reversal in result.reversals { reversal.agrees_with_its_minutes(result.design()) }
-  claim if result.trail is some(curve) { curve.is_cast_by(dial) }
-  claim if result.anniversary is some(line) {
-    line.is_traced_on(Design { dial, hours: hours_in_day })
+  claim every line in result.hour_lines { line.curve.is_cast_by(design.dial) }
+  claim every line in result.month_lines {
+    line.curve.is_cast_by(design.dial) and line.is_badge_on_a_mark()
   }
 
-  claim result.anniversary?.day == chosen_day.map(day => (day - 1) % dial.world.cycle_days() + 1)
+  claim every curve in result.solstices { curve.is_cast_by(design.dial) }
+  claim every reversal in result.reversals { reversal.curve.is_cast_by(design.dial) }
+  claim every reversal in result.reversals { reversal.agrees_with_its_minutes(design) }
+  claim if result.trail is some(curve) { curve.is_cast_by(design.dial) }
+  claim if result.anniversary is some(line) { line.is_traced_on(design) }
 
-  claim are_numerals_apart(result.hours) and is_thinned_only_where_crowded(result.hours)
-  claim every line in result.hours { line.has_own_ink(dial) }
-  claim result.months.size == months_in_year
-  claim every line in result.months { dial.world.tilt >= 1.0 or line.badge is none }
+  claim result.anniversary?.day
+    == chosen_day.map(day => (day - 1) % design.dial.world.cycle_days() + 1)
+
+  claim are_numerals_apart(result.hour_lines) and is_thinned_only_where_crowded(result.hour_lines)
+  claim every line in result.hour_lines { line.has_own_ink(design.dial) }
+  claim result.month_lines.size == months_in_year
+  claim every line in result.month_lines { design.dial.world.tilt >= 1.0 or line.badge is none }
 
   // The tally is given every curve, even that of an hour which never reaches the plate.
-  claim result.tally.counts_once(result.samples_with(trace_hours(dial, hours_in_day)))
+  claim result.tally.counts_once(result.samples_with(trace_hours(design)))
 
-  hour_curves = trace_hours(dial, hours_in_day)
+  dial = design.dial
+  hour_curves = trace_hours(design)
   hours = hour_lines(dial, hour_curves)
   numerals = hours.filter(line => line.detail == :labeled).map(line => line.numeral)
   months = month_lines(dial, numerals.map(numeral => numeral.frame()))
@@ -94,7 +94,6 @@ pub fn Engraving.new(dial: Dial, hours_in_day: Hours, chosen_day: DayNumber? = n
     none
   }
 
-  design = Design { dial, hours: hours_in_day }
   reversals = find_reversals(design)
   anniversary = chosen_day.map(day => Anniversary(design, day))
 
@@ -110,10 +109,9 @@ pub fn Engraving.new(dial: Dial, hours_in_day: Hours, chosen_day: DayNumber? = n
   medallions = labels.clearings(used + [dial.pin_foot()])
   tally = Tally(samples)
   Engraving {
-    dial,
-    hours_in_day,
-    hours,
-    months,
+    design,
+    hour_lines: hours,
+    month_lines: months,
     solstices,
     trail,
     anniversary,
@@ -122,8 +120,6 @@ pub fn Engraving.new(dial: Dial, hours_in_day: Hours, chosen_day: DayNumber? = n
     tally,
   }
 }
-
-fn Engraving.design(self) -> Design { Design { dial: @dial, hours: @hours_in_day } }
 
 // This is none if the world is too fast to have a trail, or if the plate is bare. It's also none if
 // the tip lands so briefly that only the anniversary's closer samples see it.
@@ -155,31 +151,32 @@ pub fn Engraving.why_bare(self) -> Miss? {
 // A spell's samples may catch a graze that falls between two minutes.
 fn Engraving.miss(self) -> Miss {
   has_serpent = @reversals.any(reversal => reversal.ornament is not none)
-  if has_serpent or ever_lands(@design()) { :only_grazes } else { :never_lands }
+  if has_serpent or ever_lands(@design) { :only_grazes } else { :never_lands }
 }
 
 // If the leaps are safe, the tip is said never to land just when no minute shows it on the plate,
 // and no serpent does.
 spec fn Engraving.is_true_to_say(self, miss: Miss) -> Bool {
   has_serpent = any reversal in @reversals { reversal.ornament is not none }
-  is_seen = lands_at_some_minute(@design()) or has_serpent
-  if is_no_landing_leapt(@design()) { (miss == :never_lands) == not is_seen } else { true }
+  is_seen = lands_at_some_minute(@design) or has_serpent
+  if is_no_landing_leapt(@design) { (miss == :never_lands) == not is_seen } else { true }
 }
 
 // An hour has no line if it never reaches the plate, or if it was thinned out.
 pub fn Engraving.line_of(self, hour: Int) -> HourLine? {
   claim if result is some(line) { line.hour == hour and line.detail != :left_out }
   claim if result is some(line) {
-    any listed in @hours { identical(listed, line) }
+    any listed in @hour_lines { identical(listed, line) }
   }
 
-  claim (result is none) == every line in @hours { line.hour != hour or line.detail == :left_out }
+  claim (result is none)
+    == every line in @hour_lines { line.hour != hour or line.detail == :left_out }
 
-  @hours.first_where(line => line.hour == hour and line.detail != :left_out)
+  @hour_lines.first_where(line => line.hour == hour and line.detail != :left_out)
 }
 
-fn trace_hours(dial: Dial, count: Hours) -> List<Curve> {
-  List.filled_by(count, i => tracing.equal_time(dial, F64(i + 1) / F64(count)))
+fn trace_hours(design: Design) -> List<Curve> {
+  List.filled_by(design.hours, i => tracing.equal_time(design.dial, F64(i + 1) / F64(design.hours)))
 }
 
 // `curves` has hour 1 first, and midnight last.
@@ -314,7 +311,7 @@ spec fn is_under_a_numeral(line: HourLine, lines: [HourLine]) -> Bool {
 
 spec fn Engraving.samples_with(self, hour_curves: [Curve]) -> [Sample] {
   hour_curves.flat_map(curve => curve.samples)
-    + @months.flat_map(line => line.curve.samples)
+    + @month_lines.flat_map(line => line.curve.samples)
     + @solstices.flat_map(curve => curve.samples)
     + @reversals.flat_map(reversal => reversal.curve.samples)
     + (@trail?.samples else [])

@@ -8,30 +8,38 @@ const plain = World { half_days: 730, tilt: 0.0, stretch: 0.0, perihelion: 0.0 }
 expect by_importance(12) == [6, 12, 3, 9, 5, 7, 4, 8, 2, 10, 1, 11]
 
 test "the tally for a plain world's equator matches one worked out by hand" {
-  engraving = Engraving(Dial { world: plain, latitude: 0.0 }, 6)
+  engraving = Engraving(Design { dial: Dial { world: plain, latitude: 0.0 }, hours: 6 })
 
   // Of 6 hours, 3 are marked and 3 are dark, on each of 240 dates. The solstices fall on two of the
   // 12 months. Each month has 234 more times, of which 98 are within 75.26° of noon, and 2 where it
   // crosses the rim. Another 18 are lit but off the plate, and sunrise and sunset are dark.
-  expect engraving.hours.map(line => line.hour) == [2, 3, 4]
+  expect engraving.hour_lines.map(line => line.hour) == [2, 3, 4]
   expect engraving.tally.total() == 6 * 240 + 12 * (234 + 2)
   expect engraving.tally.marked == 3 * 240 + 12 * (98 + 2)
   expect engraving.tally.off_plate == 12 * 18
 }
 
 test "Mercury's spell is ornamented at noon, but not at midnight or on the horizon" {
-  at_noon = Engraving(Dial { world: mercury, latitude: 45.0 }, 24).reversals
+  at_noon = Engraving(Design { dial: Dial { world: mercury, latitude: 45.0 }, hours: 24 }).reversals
   expect at_noon.size == 2
   [place] = at_noon.filter_map(reversal => reversal.ornament) else panic("one should be seen")
   expect place.distance_to(Point { x: 0.0, y: -10.0 }) < 0.01
 
-  at_dusk = Engraving(Dial { world: mercury, latitude: 45.0, longitude: 90.0 }, 24).reversals
+  at_dusk = Engraving(Design {
+    dial: Dial { world: mercury, latitude: 45.0, longitude: 90.0 },
+    hours: 24,
+  }).reversals
+
   expect at_dusk.size == 2 and at_dusk.all(reversal => reversal.ornament is none)
 }
 
 test "a short pin and many hours lose labels, and then lines" {
   count = each(12, 48, 96)
-  hours = Engraving(Dial { world: earth, latitude: 42.0, pin_height: 60 }, count).hours
+  hours = Engraving(Design {
+    dial: Dial { world: earth, latitude: 42.0, pin_height: 60 },
+    hours: count,
+  }).hour_lines
+
   expect hours.any(line => line.detail == :line_only) == (count > 12)
   expect hours.any(line => line.detail == :left_out) == (count == 96)
   expect hours.any(line => line.hour == count / 2 and line.detail == :labeled)
@@ -39,8 +47,9 @@ test "a short pin and many hours lose labels, and then lines" {
 
 // The hours that lost their lines, though no line that stays is within 14 of all their marks.
 fn lost_without_cause(engraving: Engraving) -> List<Int> {
-  kept = engraving.hours.filter(line => line.detail != :left_out).map(line => line.curve.segments())
-  engraving.hours
+  kept =
+    engraving.hour_lines.filter(line => line.detail != :left_out).map(line => line.curve.segments())
+  engraving.hour_lines
     .filter(line => line.detail == :left_out and not kept.any(cuts => is_along(line.curve, cuts)))
     .map(line => line.hour)
 }
@@ -53,16 +62,19 @@ fn is_along(curve: Curve, cuts: [Segment]) -> Bool {
 
 test "an hour keeps its line if it parts from its neighbor just as it meets the rim" {
   world = World { half_days: 5, tilt: 70.0, stretch: 0.57, perihelion: 106.0 }
-  expect lost_without_cause(Engraving(Dial { world, latitude: 17.0, pin_height: 124 }, 96)) == []
+  expect lost_without_cause(Engraving(Design {
+    dial: Dial { world, latitude: 17.0, pin_height: 124 },
+    hours: 96,
+  })) == []
 
   slowest = World { half_days: 1, tilt: 48.61147158315768, stretch: 0.5, perihelion: 0.0 }
   dial = Dial { world: slowest, latitude: 0.0, pin_height: 64 }
-  expect lost_without_cause(Engraving(dial, 75)) == []
+  expect lost_without_cause(Engraving(Design { dial, hours: 75 })) == []
 }
 
-test "on any dial, a line is lost only beside one that stays" (dial: Dial, hours: Hours) {
+test "on any dial, a line is lost only beside one that stays" (design: Design) {
   set_time_limit(120s)
-  expect lost_without_cause(Engraving(dial, hours)) == []
+  expect lost_without_cause(Engraving(design)) == []
 }
 
 // How near to the pin a line comes, and how far from it.
@@ -73,7 +85,7 @@ fn reach(line: HourLine, dial: Dial) -> (F64, F64) {
 
 test "on any dial, a line isn't lost to a much longer or shorter one" (dial: Dial) {
   set_time_limit(120s)
-  hours = Engraving(dial, 96).hours
+  hours = Engraving(Design { dial, hours: 96 }).hour_lines
   kept = hours.filter(line => line.detail != :left_out).map(line => reach(line, dial))
   for lost in hours.filter(line => line.detail == :left_out) {
     (near, far) = reach(lost, dial)
@@ -83,9 +95,9 @@ test "on any dial, a line isn't lost to a much longer or shorter one" (dial: Dia
 
 test "on any dial, no medallion is under a mark" (dial: Dial) {
   set_time_limit(120s)
-  engraving = Engraving(dial, 12)
-  curves = engraving.hours.map(line => line.curve)
-    + engraving.months.map(line => line.curve)
+  engraving = Engraving(Design { dial, hours: 12 })
+  curves = engraving.hour_lines.map(line => line.curve)
+    + engraving.month_lines.map(line => line.curve)
     + engraving.solstices
   marks = curves.flat_map(curve => curve.marks())
   for disk in engraving.medallions {
@@ -93,11 +105,13 @@ test "on any dial, no medallion is under a mark" (dial: Dial) {
   }
 }
 
-test "on any dial, no numeral or badge is on top of another" (dial: Dial, hours: Hours) {
+test "on any dial, no numeral or badge is on top of another" (design: Design) {
   set_time_limit(120s)
-  engraving = Engraving(dial, hours)
-  frames = engraving.hours.filter(line => line.detail == :labeled).map(line => line.numeral.frame())
-    + engraving.months.filter_map(line => line.badge).map(labels.badge_frame)
+  engraving = Engraving(design)
+  frames = engraving.hour_lines
+      .filter(line => line.detail == :labeled)
+      .map(line => line.numeral.frame())
+    + engraving.month_lines.filter_map(line => line.badge).map(labels.badge_frame)
   for at, frame in frames { expect not frames[..at].any(other => frame.overlaps(other)) }
 }
 
@@ -126,22 +140,19 @@ fn should_be_pale(line: HourLine, dial: Dial) -> Bool {
   is_pale
 }
 
-test "on any dial, a numeral is pale just where the pale half meets the rim" (
-  dial: Dial,
-  hours: Hours,
-) {
+test "on any dial, a numeral is pale just where the pale half meets the rim" (design: Design) {
   set_time_limit(120s)
-  for line in Engraving(dial, hours).hours {
-    expect line.is_numeral_pale == should_be_pale(line, dial)
+  for line in Engraving(design).hour_lines {
+    expect line.is_numeral_pale == should_be_pale(line, design.dial)
   }
 }
 
 test "the tally has every moment of every kind of curve" (drawn: Dial, chosen_day: DayNumber?) {
   set_time_limit(120s)
   dial = Dial { ..drawn, world: World { ..drawn.world, half_days: drawn.world.half_days % 4 + 1 } }
-  engraving = Engraving(dial, 6, chosen_day)
+  engraving = Engraving(Design { dial, hours: 6 }, chosen_day)
   var curves = List.filled_by(6, hour => tracing.equal_time(dial, F64(hour) / 6.0))
-    + engraving.months.map(line => line.curve)
+    + engraving.month_lines.map(line => line.curve)
     + engraving.solstices
     + engraving.reversals.map(reversal => reversal.curve)
     + [engraving.trail else panic("a slow world has a trail")]
@@ -161,8 +172,12 @@ test "the tally has every moment of every kind of curve" (drawn: Dial, chosen_da
 }
 
 test "an anniversary's dark moments are counted too, and those that it shares just once" {
-  dial = Dial { world: World { ..plain, half_days: 48 }, latitude: 90.0 }
-  (before, after) = (Engraving(dial, 24).tally, Engraving(dial, 24, 1).tally)
+  design = Design {
+    dial: Dial { world: World { ..plain, half_days: 48 }, latitude: 90.0 },
+    hours: 24,
+  }
+
+  (before, after) = (Engraving(design).tally, Engraving(design, 1).tally)
 
   // The day has 1,441 minutes, with both midnights. An hour's curve has 240 dates, which on a year
   // of 24 days come every 2.4 hours from noon. So it shares noon, and the two midnights.
@@ -174,7 +189,8 @@ test "on any dial, an anniversary changes only the tally and the medallions, whi
   chosen_day: DayNumber,
 ) {
   set_time_limit(120s)
-  (before, after) = (Engraving(dial, 6), Engraving(dial, 6, chosen_day))
+  design = Design { dial, hours: 6 }
+  (before, after) = (Engraving(design), Engraving(design, chosen_day))
   expect Engraving {
     ..after,
     anniversary: none,
@@ -194,10 +210,10 @@ fn crosses(curve: Curve, disk: Disk) -> Bool {
 
 test "a medallion makes way for an anniversary that would cross it" {
   world = World { half_days: 48, tilt: 85.0, stretch: 0.7, perihelion: 90.0 }
-  dial = Dial { world, latitude: 40.0, pin_height: 150 }
-  engraving = Engraving(dial, 6, 1)
+  design = Design { dial: Dial { world, latitude: 40.0, pin_height: 150 }, hours: 6 }
+  engraving = Engraving(design, 1)
   line = engraving.anniversary else panic("a day was chosen")
-  expect Engraving(dial, 6).medallions.any(disk => crosses(line.curve, disk))
+  expect Engraving(design).medallions.any(disk => crosses(line.curve, disk))
   expect not engraving.medallions.is_empty()
   expect not engraving.medallions.any(disk => crosses(line.curve, disk))
 }

@@ -11,7 +11,7 @@ import ./reversal { Reversal }
 
 pub view Field(engraving: Engraving) {
   <g fill="none" stroke-linecap="round" stroke-linejoin="round">
-    for line in engraving.months {
+    for line in engraving.month_lines {
       <path
         class="month month-{line.month}"
         d={path_of(line.curve)}
@@ -22,8 +22,8 @@ pub view Field(engraving: Engraving) {
     for at, curve in engraving.solstices key at {
       <path class="solstice" d={path_of(curve)} stroke={inks.blue} stroke-width="2.6"/>
     }
-    for line in engraving.hours if line.detail != :left_out {
-      <Hour line={line} dial={engraving.dial}/>
+    for line in engraving.hour_lines if line.detail != :left_out {
+      <Hour line={line} dial={engraving.design.dial}/>
     }
     if engraving.anniversary is some(line) and line.has_line() {
       <path class="anniversary" d={path_of(line.curve)} stroke={inks.violet} stroke-width="4.6"/>
@@ -38,11 +38,11 @@ pub view Field(engraving: Engraving) {
       />
     }
   </g>
-  for line in engraving.months {
+  for line in engraving.month_lines {
     if line.badge is some(place) { <Badge month={line.month} place={place}/> }
   }
   for at, reversal in engraving.reversals key at { <Backward reversal={reversal}/> }
-  for line in engraving.hours if line.detail == :labeled {
+  for line in engraving.hour_lines if line.detail == :labeled {
     <HourNumeral numeral={line.numeral} is_pale={line.is_numeral_pale}/>
   }
 }

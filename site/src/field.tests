@@ -16,8 +16,8 @@ with test_tabs
 // The curves are traced afresh, so a line that's filed under the wrong hour or month is noticed.
 fn expect_field(design: Design) {
   (tab, dial) = (open_design(design), design.dial)
-  engraving = Engraving(dial, design.hours)
-  expect_hours(tab, design, engraving.hours)
+  engraving = Engraving(design)
+  expect_hours(tab, design, engraving.hour_lines)
 
   for month in 1..=12 {
     expect_drawn(tab, ".month-{month}", tracing.equal_date(dial, F64(month - 1) / 12.0).segments())

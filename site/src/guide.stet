@@ -20,13 +20,15 @@ pub view Legend() {
       <Key meaning="That hour, from summer to winter">
         <path d="M-15,0H15" stroke={inks.pale_ink} stroke-width="2"/>
       </Key>
-      if workshop.engraved.hours.any(line => line.tick(workshop.dial) is not none) {
+      if workshop.engraved.hour_lines.any(line => line.tick(workshop.dial) is not none) {
         <Key meaning="A tick marks each hour, since with so little tilt its line can be hard to see">
           <path d="M-15,0H15" stroke={inks.blue} stroke-width="3"/>
           <path d="M0,-7V7" stroke={inks.ink} stroke-width="2"/>
         </Key>
       }
-      if workshop.engraved.hours.any(line => line.detail == :labeled and line.is_numeral_pale) {
+      if workshop.engraved.hour_lines.any(
+        line => line.detail == :labeled and line.is_numeral_pale
+      ) {
         <Key meaning="A pale, italic numeral stands where its hour's summer-to-winter half meets the rim">
           <text class="pale-numeral" y="6" fill={inks.pale_ink}>"IV"</text>
         </Key>
@@ -90,7 +92,7 @@ pub view Account() {
       <div class="is-dark"><dt>"Dark"</dt><dd>{@tally.dark.with_commas()}</dd></div>
     </dl>
     <p class="thinned faint">
-      {words.thinning_report(workshop.engraved.hours.map(line => line.detail))}
+      {words.thinning_report(workshop.engraved.hour_lines.map(line => line.detail))}
     </p>
   </section>
 }

@@ -83,7 +83,7 @@ test "under 1° of tilt, each hour that has a line has a tick on it, and no othe
 test "on a crowded plate, an hour that loses its line loses its tick" {
   world = World { half_days: 730, tilt: 0.9, stretch: 0.3, perihelion: 100.0 }
   design = Design { dial: Dial { world, latitude: -40.0, pin_height: 40 }, hours: 96 }
-  expect Engraving(design.dial, 96).hours.any(line => line.detail == :left_out)
+  expect Engraving(design).hour_lines.any(line => line.detail == :left_out)
   expect_tick_on_each_line(design)
 }
 

@@ -16,7 +16,7 @@ pub table Motto | latin: Str                      | english: Str {
 }
 
 pub fn Motto.suiting(engraving: Engraving) -> Motto {
-  (dial, world) = (engraving.dial, engraving.dial.world)
+  (dial, world) = (engraving.design.dial, engraving.design.dial.world)
   if engraving.tally.marked == 0 { return :sunless }
   if engraving.reversals.any(reversal => reversal.ornament is not none) { return :backward }
   if not engraving.reversals.is_empty() { return :secretive }

@@ -7,7 +7,7 @@ import ./ornaments { Braid, CompassRose, SunFace }
 import ./words
 
 pub view Plate(engraving: Engraving, motto: Str) {
-  dial = engraving.dial
+  dial = engraving.design.dial
 
   <svg
     class="plate"

@@ -13,7 +13,7 @@ pub var fresh_starts = 0
 pub live current = read_address()
 pub live dial = @current.dial
 pub live hours = @current.hours
-pub live engraved = Engraving(@dial, @hours, @anniversary)
+pub live engraved = Engraving(@current, @anniversary)
 pub live preset = Preset.all.first_where(choice => choice.design().dial == @dial)
 
 // This is the day as it was chosen, which the present design may not have.
