@@ -3,39 +3,20 @@ import ./anniversary { Anniversary, DayNumber }
 import ./curve { Curve, Sample }
 import ./design { Design }
 import ./dial { Dial }
+import ./hour_line {
+  HourLine, are_numerals_apart, is_thinned_only_where_crowded, lay_out_hours, trace_hours,
+}
 import ./instant { months_in_year }
-import ./labels { Disk, Numeral }
+import ./labels { Disk }
 import ./landing { Miss, ever_lands, is_no_landing_leapt, lands_at_some_minute }
 import ./point { Point }
 import ./reversal { Reversal, find_reversals }
 import ./tally { Tally }
-import ./thinning { Candidate, Detail, Frame }
+import ./thinning { Frame }
 import ./tracing
 
 // With more days than this in a cycle, the shadow's true path would fill the plate.
 const most_days_with_trail = 12
-
-pub type HourLine {
-  pub readonly key hour: Int,
-  pub readonly curve: Curve,
-  // The mark that its numeral stands beside, or would if it had room.
-  anchor: Point,
-  pub readonly numeral: Numeral,
-  pub readonly is_numeral_pale: Bool,
-  pub readonly detail: Detail,
-}
-  claim any sample in @curve.samples { identical(sample.fate, :marked(@anchor)) }
-
-// With no seasons, an hour's line may be just a speck. This is the middle of the tick that shows
-// it.
-pub fn HourLine.tick(self, dial: Dial) -> Point? {
-  claim (result is not none) == (dial.world.tilt < 1.0 and @detail != :left_out)
-  claim if result is some(middle) {
-    any sample in @curve.samples { identical(sample.fate, :marked(middle)) }
-  }
-
-  if dial.world.has_seasons() or @detail == :left_out { none } else { @anchor }
-}
 
 // The first moment of a month. Its badge is left off if there's no room, or there are no seasons.
 pub data MonthLine { key month: Int, curve: Curve, badge: Point? }
@@ -84,8 +65,8 @@ pub fn Engraving.new(design: Design, chosen_day: DayNumber? = none) -> Engraving
 
   dial = design.dial
   hour_curves = trace_hours(design)
-  hours = hour_lines(dial, hour_curves)
-  numerals = hours.filter(line => line.detail == :labeled).map(line => line.numeral)
+  hour_lines = lay_out_hours(dial, hour_curves)
+  numerals = hour_lines.filter(line => line.detail == :labeled).map(line => line.numeral)
   months = month_lines(dial, numerals.map(numeral => numeral.frame()))
   solstices = [dial.midwinter(), dial.midsummer()].map(years => tracing.equal_date(dial, years))
   trail = if dial.world.cycle_days() <= most_days_with_trail {
@@ -110,7 +91,7 @@ pub fn Engraving.new(design: Design, chosen_day: DayNumber? = none) -> Engraving
   tally = Tally(samples)
   Engraving {
     design,
-    hour_lines: hours,
+    hour_lines,
     month_lines: months,
     solstices,
     trail,
@@ -175,93 +156,6 @@ pub fn Engraving.line_of(self, hour: Int) -> HourLine? {
   @hour_lines.first_where(line => line.hour == hour and line.detail != :left_out)
 }
 
-fn trace_hours(design: Design) -> List<Curve> {
-  List.filled_by(design.hours, i => tracing.equal_time(design.dial, F64(i + 1) / F64(design.hours)))
-}
-
-// `curves` has hour 1 first, and midnight last.
-fn hour_lines(dial: Dial, curves: [Curve]) -> List<HourLine> {
-  claim every line in result { identical(some(line.curve), curves.get(line.hour - 1)) }
-  claim are_numerals_apart(result) and is_thinned_only_where_crowded(result)
-  claim every line in result { line.has_own_ink(dial) }
-
-  // No hour that has a mark is dropped, except by thinning.
-  claim every hour in 1..=curves.size {
-    if curves[hour - 1].has_a_mark() {
-      any line in result { line.hour == hour }
-    }
-  }
-
-  (foot, midwinter) = (dial.pin_foot(), dial.midwinter())
-  var lines = List<HourLine>(), candidates = List<Candidate>()
-  ranked = by_importance(curves.size)
-  for rank, hour in ranked {
-    invariant candidates.size == lines.size
-    invariant every done in ranked[..rank] {
-      if 1 <= done <= curves.size and curves[done - 1].has_a_mark() {
-        any line in lines { line.hour == done }
-      }
-    }
-
-    invariant every at in 0..lines.size {
-      identical(candidates[at].label, lines[at].numeral.frame())
-    }
-
-    invariant every line in lines { ranked[..rank].has(line.hour) }
-    invariant every a in 0..lines.size {
-      every b in 0..a { lines[a].hour != lines[b].hour }
-    }
-
-    curve = curves[hour - 1]
-    marks = curve.marks()
-    root = marks.min_by(mark => mark.point.distance_to(foot)) else continue
-    tip = marks.max_by(mark => mark.point.distance_to(foot)) else continue
-
-    anchor =
-      marks.min_by(mark => time_from_winter(mark.instant.year_part(), midwinter)) else continue
-    numeral = Numeral(hour, dial, anchor.point)
-    cuts = curve.segments().map(cut => (cut.from.point, cut.to.point))
-    candidates.push(Candidate { root: root.point, tip: tip.point, cuts, label: numeral.frame() })
-    is_numeral_pale = numeral.is_pale(dial, curve)
-    lines.push(HourLine {
-      hour,
-      curve,
-      anchor: anchor.point,
-      numeral,
-      is_numeral_pale,
-      detail: :labeled,
-    })
-  }
-
-  details = thinning.thin(candidates)
-  var thinned = List.filled_by(lines.size, at => HourLine { ..lines[at], detail: details[at] })
-  prove every at in 0..lines.size { thinned[at].hour == lines[at].hour }
-
-  thinned.sort_by(line => line.hour)
-  thinned
-}
-
-// Labeling each line at its mark nearest midwinter tends to keep the numerals in order. Time before
-// midwinter counts for more, so that most neighbors are labeled on the same half of their loops.
-fn time_from_winter(years: F64, midwinter: F64) -> F64 {
-  since = (years - midwinter).floor_mod(1.0)
-  min(since, 3.0 * (1.0 - since))
-}
-
-// Noon and midnight come first, and then the hours that split the day most simply, so that what
-// survives thinning is evenly spaced.
-fn by_importance(count: Size) -> List<Int> {
-  claim every hour in 1..=count { result.has(hour) }
-  claim every a in 0..result.size {
-    every b in 0..a { result[a] != result[b] }
-  }
-
-  List.filled_by(count, i => i + 1).sorted_by(hour => {
-    simplest = [2, 4, 12, 24, 48].first_where(parts => hour * parts % count == 0) else count
-    (simplest, (2 * hour - count).abs())
-  })
-}
-
 // Months of the year's two halves can share a line, so they wear their badges at opposite ends.
 fn month_lines(dial: Dial, take taken: List<Frame>) -> List<MonthLine> {
   claim every line in result { line.curve.is_cast_by(dial) and line.is_badge_on_a_mark() }
@@ -284,29 +178,6 @@ fn month_lines(dial: Dial, take taken: List<Frame>) -> List<MonthLine> {
 spec fn MonthLine.is_badge_on_a_mark(self) -> Bool {
   place = @badge else return true
   any sample in @curve.samples { identical(sample.fate, :marked(place)) }
-}
-
-spec fn HourLine.has_own_ink(self, dial: Dial) -> Bool {
-  @is_numeral_pale == @numeral.is_pale(dial, @curve)
-}
-
-spec fn are_numerals_apart(lines: [HourLine]) -> Bool {
-  every line in lines {
-    if line.detail == :labeled { not is_under_a_numeral(line, lines) }
-  }
-}
-
-// An hour whose numeral has room keeps both that and its line.
-spec fn is_thinned_only_where_crowded(lines: [HourLine]) -> Bool {
-  every line in lines { line.detail == :labeled or is_under_a_numeral(line, lines) }
-}
-
-spec fn is_under_a_numeral(line: HourLine, lines: [HourLine]) -> Bool {
-  any other in lines {
-    other.hour != line.hour
-      and other.detail == :labeled
-      and line.numeral.frame().overlaps(other.numeral.frame())
-  }
 }
 
 spec fn Engraving.samples_with(self, hour_curves: [Curve]) -> [Sample] {

@@ -1,7 +1,8 @@
 // Draws what the shadow has marked.
 import ./curve { Curve }
 import ./dial { Dial }
-import ./engraving { Engraving, HourLine }
+import ./engraving { Engraving }
+import ./hour_line { HourLine }
 import ./inks
 import ./labels { Numeral, badge_radius }
 import ./ornaments { Serpent }
