@@ -6,6 +6,7 @@ import ./controls { Presets, Settings }
 import ./daylight { Daylight }
 import ./guide { Account, Legend }
 import ./keepsake { Keepsake }
+import ./notices
 import ./orrery { Orrery }
 import ./plate { Plate }
 import ./shadow { Shadow }
@@ -38,7 +39,7 @@ view Page() {
 }
 
 view Sundial() {
-  live why_bare = workshop.engraved.why_bare()
+  live why_bare = notices.why_bare(workshop.engraved)
 
   <div id="sundial">
     <Zoomable label="The sundial">

@@ -1,3 +1,5 @@
+import ./dial { Dial }
+import ./point { Point }
 import ./world { World, mercury }
 
 const plain = World { half_days: 730, tilt: 0.0, stretch: 0.0, perihelion: 0.0 }

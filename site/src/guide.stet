@@ -1,11 +1,12 @@
 // Explains the plate's lines, and accounts for the moments behind them.
 import ./inks
+import ./notices
 import ./ornaments { Serpent }
 import ./words
 import ./workshop
 
 pub view Legend() {
-  live own_path = workshop.engraved.own_path()
+  live own_path = notices.own_path(workshop.engraved)
 
   <section>
     <h2>"Reading the plate"</h2>

@@ -4,9 +4,6 @@ import ./design { Design }
 import ./leaps { leap_to_landing }
 import ./runs { shown }
 
-// Why the shadow has left no line.
-pub type Miss = only_grazes | never_lands
-
 pub fn ever_lands(design: Design) -> Bool {
   claim if result { lands_at_some_minute(design) }
   claim if is_no_landing_leapt(design) and not result { not lands_at_some_minute(design) }

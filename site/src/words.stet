@@ -2,8 +2,7 @@
 import ./almanac { Almanac, Crossing, Span }
 import ./design { Design, Light, Setting }
 import ./dial { Dial, Fate }
-import ./engraving { OwnPath }
-import ./landing { Miss }
+import ./notices { Miss, OwnPath }
 import ./reversal { Reversal }
 import ./sky { Sun }
 import ./spells { Spell }
