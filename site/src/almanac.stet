@@ -1,17 +1,15 @@
 // When a dial's sun rises and sets, on every day until its sky repeats. Minutes and days are
-// numbered from 0, as in design.stet.
-import ./design { Design, Light }
+// numbered from 0, as in minutes.stet.
+import ./design { Design }
+import ./minutes { Light, Span, shown }
 import ./runs {
   Run, agree_with_shadow, are_leaps_safe, count_in, cover_once, end_of_first, minutes_between,
-  shown, survey,
+  survey,
 }
 import ./spells { Spell }
 
 // A sunrise is a lit minute after a dark one, and a sunset is a dark minute after a lit one.
 pub data Crossing { minute: Int, is_sunrise: Bool }
-
-// An unbroken daylight, night or spell. It may run on through the last day into the first.
-pub data Span { start: Int, length: Int }
 
 pub type Almanac {
   pub readonly design: Design,
@@ -20,12 +18,12 @@ pub type Almanac {
   pub readonly spells: List<Spell>,
 }
   // It counts each minute once, as what the page shows at that minute.
-  claim cover_once(@runs, @design.minutes_in_cycle())
+  claim cover_once(@runs, minutes.in_cycle(@design))
   claim if are_leaps_safe(@design) { agree_with_shadow(@runs, @design) }
   // Sunrises and sunsets take turns all the way round, and none is missed or listed twice.
-  claim take_turns(@crossings, @design.minutes_in_cycle())
+  claim take_turns(@crossings, minutes.in_cycle(@design))
   claim if are_leaps_safe(@design) {
-    are_all_crossings(@crossings, @design, @design.minutes_in_cycle())
+    are_all_crossings(@crossings, @design, minutes.in_cycle(@design))
   }
 
 spec fn take_turns(crossings: [Crossing], total: Int) -> Bool {
@@ -48,7 +46,7 @@ spec fn are_all_crossings(crossings: [Crossing], design: Design, end: Int) -> Bo
     is_crossing(design, crossing.minute)
       and crossing.is_sunrise == (shown(design, crossing.minute) != :dark)
   })
-    and every minute in 0..min(end, design.minutes_in_cycle()) {
+    and every minute in 0..min(end, minutes.in_cycle(design)) {
       if is_crossing(design, minute) {
         any crossing in crossings { crossing.minute == minute }
       }
@@ -56,7 +54,7 @@ spec fn are_all_crossings(crossings: [Crossing], design: Design, end: Int) -> Bo
 }
 
 spec fn is_crossing(design: Design, minute: Int) -> Bool {
-  before = if minute == 0 { design.minutes_in_cycle() - 1 } else { minute - 1 }
+  before = if minute == 0 { minutes.in_cycle(design) - 1 } else { minute - 1 }
   (shown(design, minute) == :dark) != (shown(design, before) == :dark)
 }
 
@@ -71,7 +69,7 @@ fn crossings_in(runs: [Run]) -> List<Crossing> {
   spec total = runs[runs.size - 1].end
   claim take_turns(result, total)
   claim every design: Design {
-    if design.minutes_in_cycle() == total and agree_with_shadow(runs, design) {
+    if minutes.in_cycle(design) == total and agree_with_shadow(runs, design) {
       are_all_crossings(result, design, total)
     }
   }
@@ -88,7 +86,7 @@ fn crossings_in(runs: [Run]) -> List<Crossing> {
     }
 
     invariant every design: Design {
-      if design.minutes_in_cycle() == total and agree_with_shadow(runs, design) {
+      if minutes.in_cycle(design) == total and agree_with_shadow(runs, design) {
         are_all_crossings(crossings, design, end_of_first(runs, at))
       }
     }
@@ -107,13 +105,13 @@ fn crossings_in(runs: [Run]) -> List<Crossing> {
 pub fn Almanac.days(self) -> Int { @design.dial.world.cycle_days() }
 
 pub fn Almanac.crossings_on(self, day: Int) -> List<Crossing> {
-  length = @design.minutes_in_day()
+  length = minutes.in_day(@design)
   @crossings.filter(crossing => day * length <= crossing.minute < (day + 1) * length)
 }
 
 pub fn Almanac.most_crossings_in_a_day(self) -> Int {
   var counts = List.filled(@days(), 0)
-  for crossing in @crossings { counts[crossing.minute / @design.minutes_in_day()] += 1 }
+  for crossing in @crossings { counts[minutes.day_of(@design, crossing.minute)] += 1 }
 
   counts.max() else 0
 }
@@ -126,7 +124,7 @@ pub fn Almanac.next_after(self, day: Int) -> Crossing? {
     next == if later.is_empty() { @crossings[0] } else { later[0] }
   }
 
-  midnight = (day + 1) * @design.minutes_in_day()
+  midnight = (day + 1) * minutes.in_day(@design)
   @crossings.first_where(crossing => crossing.minute >= midnight) else try @crossings.first()
 }
 
@@ -134,12 +132,12 @@ pub fn Almanac.minutes_on(self, day: Int, light: Light) -> Int {
   require 0 <= day < @days()
   claim result == count_in(@runs, day * 60 * @design.hours, (day + 1) * 60 * @design.hours, light)
 
-  length = @design.minutes_in_day()
+  length = minutes.in_day(@design)
   minutes_between(@runs, day * length, (day + 1) * length, light)
 }
 
 pub fn Almanac.minutes_in_all(self, light: Light) -> Int {
-  minutes_between(@runs, 0, @design.minutes_in_cycle(), light)
+  minutes_between(@runs, 0, minutes.in_cycle(@design), light)
 }
 
 pub fn Almanac.sunrises(self) -> Int { @crossings.count(crossing => crossing.is_sunrise) }
@@ -172,12 +170,12 @@ fn Almanac.end_of(self, at: Int) -> Int {
   if at + 1 < @crossings.size {
     @crossings[at + 1].minute
   } else {
-    @crossings[0].minute + @design.minutes_in_cycle()
+    @crossings[0].minute + minutes.in_cycle(@design)
   }
 }
 
 pub fn Almanac.is_backward_at(self, minute: Int) -> Bool {
-  @spells.any(spell => @design.is_in(spell, minute))
+  @spells.any(spell => minutes.is_in_spell(@design, spell, minute))
 }
 
 // The whole minutes of each backward spell that has any. In a cycle of two years, each comes twice.
@@ -185,10 +183,8 @@ pub fn Almanac.backward_spans(self) -> List<Span> {
   var spans = List<Span>()
   for year in 0..@design.dial.world.cycle_years() {
     for spell in @spells {
-      (start, end) = @design.minutes_of(spell.in_year(year))
-      if start < end {
-        spans.push(Span { start: start % @design.minutes_in_cycle(), length: end - start })
-      }
+      span = minutes.of_spell(@design, spell.in_year(year))
+      if span.length > 0 { spans.push(span) }
     }
   }
 

@@ -1,6 +1,7 @@
 // The one day that a dial's owner has had engraved.
 import ./curve { Curve }
 import ./design { Design }
+import ./minutes
 import ./tracing
 
 // A day as the Day slider numbers it. The longest cycle is two years of 999½ days.
@@ -33,7 +34,10 @@ pub fn Anniversary.has_line(self) -> Bool {
 pub spec fn Anniversary.is_traced_on(self, design: Design) -> Bool {
   @curve.is_cast_by(design.dial)
     and not @curve.is_loop
-    and every minute in (@day - 1) * design.minutes_in_day()..=@day * design.minutes_in_day() {
-      any sample in @curve.samples { sample.instant == design.instant_of(minute) }
+    and (any sample in @curve.samples {
+      sample.instant == minutes.midnight_after(design, @day - 1)
+    })
+    and every minute in (@day - 1) * minutes.in_day(design)..@day * minutes.in_day(design) {
+      any sample in @curve.samples { sample.instant == minutes.instant_of(design, minute) }
     }
 }

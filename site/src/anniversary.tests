@@ -37,7 +37,10 @@ test "there's a line just when the tip lands, and it has the tip's place at ever
 
   joined = Set.of(cuts.flat_map(cut => [cut.from.instant, cut.to.instant]))
   length = 60 * design.hours
-  for minute in (anniversary.day - 1) * length..=anniversary.day * length {
-    expect joined.has(design.instant_of(minute)) == (light_at(design, minute) == :on_plate)
+  for minute in (anniversary.day - 1) * length..anniversary.day * length {
+    expect joined.has(minutes.instant_of(design, minute)) == (light_at(design, minute) == :on_plate)
   }
+
+  expect joined.has(minutes.midnight_after(design, anniversary.day - 1))
+    == (light_at(design, anniversary.day * length) == :on_plate)
 }

@@ -1,7 +1,8 @@
 // Lays out the chart of daylight. It's one unit across for each minute of the clock, and one down
 // for each day.
-import ./almanac { Almanac, Span }
-import ./design { Design, Light }
+import ./almanac { Almanac }
+import ./design { Design }
+import ./minutes { Light, Span }
 
 // The part of one day's row from one minute up to another, which is left out.
 data Bar { day: Int, from: Int, to: Int }
@@ -20,14 +21,12 @@ pub fn light_path(almanac: Almanac, light: Light) -> Text {
 
 // A line along the middle of each row that a spell is in.
 pub fn spell_path(design: Design, spell: Span) -> Text {
-  bars(design, spell.start, spell.start + spell.length)
-    .map(bar => "M{bar.from},{bar.day}.5H{bar.to}")
-    .join("")
+  bars(design, spell.start, spell.end()).map(bar => "M{bar.from},{bar.day}.5H{bar.to}").join("")
 }
 
 // Breaks at each midnight, and goes round from the last day to the first.
 fn bars(design: Design, start: Int, end: Int) -> List<Bar> {
-  length = design.minutes_in_day()
+  length = minutes.in_day(design)
   var found = List<Bar>()
   for day in start / length..end.ceil_div(length) {
     found.push(Bar {
@@ -43,7 +42,7 @@ fn bars(design: Design, start: Int, end: Int) -> List<Bar> {
 // The minute at a place that's given as parts of the chart's width and height. Its far edges
 // belong to the last column and the last row.
 pub fn minute_under(design: Design, across: F64, down: F64) -> Int {
-  (length, days) = (design.minutes_in_day(), design.dial.world.cycle_days())
+  (length, days) = (minutes.in_day(design), design.dial.world.cycle_days())
   day = (down * F64(days)).floor().to_int_clamped(0, days - 1)
   day * length + (across * F64(length)).floor().to_int_clamped(0, length - 1)
 }

@@ -31,7 +31,7 @@ fn expect_true_chart(design: Design) {
   yearly = spells.find(design.dial.world)
   red = almanac.backward_spans().flat_map(span => minutes_in(spell_path(design, span), length))
   expect red.sorted() == all.filter(
-    minute => yearly.any(spell => spell.covers(design.instant_of(minute).year_part()))
+    minute => yearly.any(spell => spell.covers(minutes.instant_of(design, minute).year_part()))
   )
 }
 

@@ -1,8 +1,8 @@
 // The almanac of daylight: its chart, the day that's showing, and the records.
 import worker
 import ./almanac { Almanac }
-import ./daylight_chart { DaylightChart }
-import ./design { Light }
+import ./daylight_chart { DaylightChart, color_class }
+import ./minutes { Light }
 import ./playback
 import ./words
 import ./workshop
@@ -66,7 +66,7 @@ view Today(almanac: Almanac) {
     <h3>"Day {@day + 1}"</h3>
     <dl class="times">
       for light in Light.all {
-        <div class={light.share}>
+        <div class={color_class(light)}>
           <dt>{light.label}</dt>
           <dd>{words.duration(almanac.minutes_on(@day, light))}</dd>
         </div>

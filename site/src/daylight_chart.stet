@@ -1,7 +1,7 @@
 // The almanac as a picture, with the clock across and the days down.
 import ./almanac { Almanac }
 import ./chart
-import ./design { Light }
+import ./minutes { Light }
 import ./playback
 import ./words
 import ./workshop
@@ -9,8 +9,15 @@ import ./workshop
 // With more rows than this, a spell's line would hide its row's color, so it's dashed.
 const most_roomy_rows = 20
 
+// These classes give each light the tally's color for it.
+pub table color_class(light: Light) -> Literal {
+  :on_plate  => "is-marked"
+  :off_plate => "is-off"
+  :dark      => "is-dark"
+}
+
 pub view DaylightChart(almanac: Almanac, on.pick: Int) {
-  live length = almanac.design.minutes_in_day()
+  live length = minutes.in_day(almanac.design)
   live days = almanac.days()
   live backward = almanac.backward_spans()
 
@@ -42,7 +49,7 @@ pub view DaylightChart(almanac: Almanac, on.pick: Int) {
         aria-label={words.chart_description(almanac)}
       >
         for light in Light.all {
-          <path class={light.share} d={chart.light_path(almanac, light)}/>
+          <path class={color_class(light)} d={chart.light_path(almanac, light)}/>
         }
         for at, spell in @backward key at {
           line = chart.spell_path(almanac.design, spell)
@@ -55,7 +62,7 @@ pub view DaylightChart(almanac: Almanac, on.pick: Int) {
       <Marker/>
     </div>
     <ul class="chart-key">
-      for light in Light.all { <li class={light.share}>{light.label}</li> }
+      for light in Light.all { <li class={color_class(light)}>{light.label}</li> }
       if not @backward.is_empty() { <li class="spell-key">"Moving backward"</li> }
       <li class="marker-key">"Now"</li>
     </ul>
@@ -64,7 +71,7 @@ pub view DaylightChart(almanac: Almanac, on.pick: Int) {
 
 // It's a layer of its own, so the chart isn't repainted for each frame.
 view Marker() {
-  live across = (F64(playback.minute) + 0.5) / F64(workshop.current.minutes_in_day())
+  live across = (F64(playback.minute) + 0.5) / F64(minutes.in_day(workshop.current))
   live down = (F64(playback.day) + 0.5) / F64(workshop.dial.world.cycle_days())
 
   <svg class="marker-layer" aria-hidden="true">

@@ -1,8 +1,5 @@
 // All that someone can choose about a sundial.
-import ./dial { Dial, Fate }
-import ./instant { Instant }
-import ./sky { Sun }
-import ./spells { Spell }
+import ./dial { Dial }
 
 // How many hours the planet's people divide their day into.
 pub type Hours = Int where 6 <= it <= 96
@@ -49,52 +46,6 @@ pub fn Design.set(edit self, setting: Setting, wanted: F64) {
     :longitude => @dial.longitude = value
     :pin => @dial.pin_height = value.to_int_clamped()
     :hours => @hours = value.to_int_clamped()
-  }
-}
-
-// `share` is the class that gives it the tally's color.
-pub table Light | label: Str      | share: Literal {
-  on_plate      | "On the plate"  | "is-marked"
-  off_plate     | "Off the plate" | "is-off"
-  dark          | "Dark"          | "is-dark"
-}
-
-// The whole minutes that the Day and Clock sliders can show are numbered from 0, which is day 1 at
-// 00:00, on through every day.
-pub fn Design.minutes_in_day(self) -> Int { 60 * @hours }
-pub fn Design.minutes_in_cycle(self) -> Int { @dial.world.cycle_days() * @minutes_in_day() }
-
-pub fn Design.instant_of(self, minute: Int) -> Instant {
-  length = @minutes_in_day()
-  @dial.instant_at(F64(minute / length) + F64(minute % length) / F64(length))
-}
-
-pub fn Design.sun_at(self, minute: Int) -> Sun { @dial.sun(@instant_of(minute)) }
-
-// The whole minutes of a spell, from the first up to one that's left out. They count on past the
-// end of the cycle.
-pub fn Design.minutes_of(self, spell: Spell) -> (Int, Int) {
-  // A minute's date is rounded to a tick, which can move it into the spell or out of it.
-  var start = @minute_at(spell.start), end = @minute_at(spell.end) + 2
-  while start < end and not @is_in(spell, start) { start += 1 }
-  while start < end and not @is_in(spell, end - 1) { end -= 1 }
-
-  (start, end)
-}
-
-pub fn Design.is_in(self, spell: Spell, minute: Int) -> Bool {
-  spell.covers(@instant_of(minute % @minutes_in_cycle()).year_part())
-}
-
-fn Design.minute_at(self, years: F64) -> Int {
-  (@dial.days_at(years) * F64(@minutes_in_day())).floor().to_int_clamped()
-}
-
-pub fn light_of(fate: Fate) -> Light {
-  match fate {
-    :marked(_) => :on_plate
-    :off_plate => :off_plate
-    :dark => :dark
   }
 }
 

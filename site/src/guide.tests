@@ -1,5 +1,6 @@
 import test_tabs { BrowserTab, css, open_tab, wait }
 import ./design { Design }
+import ./minutes
 import ./read_back { light_at, on_sliders, open_design, strokes }
 
 with test_tabs
@@ -85,7 +86,7 @@ test "on any slow dial, the page points to the green path just when it's drawn" 
 
   is_bare = tab.count(css(`.marks path:not([d=""])`)) == 0
   lands = tab.count(css(".plate .serpent")) > 0
-    or List.filled_by(design.minutes_in_cycle(), minute => light_at(design, minute)).has(:on_plate)
+    or List.filled_by(minutes.in_cycle(design), minute => light_at(design, minute)).has(:on_plate)
   missed = if lands { only_grazes } else { never_lands }
   expect tab.is_visible(green_key) == has_green_path(tab)
   expect tab.texts(css(".own-path")).join("")

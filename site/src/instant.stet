@@ -20,11 +20,6 @@ pub fn Instant.day_part(self) -> F64 { F64(@clock) / F64(ticks) }
 
 pub fn Instant.month(self) -> Int { 1 + @date * months_in_year / ticks }
 
-// The nearest minute since midnight, in a day of so many hours.
-pub fn Instant.minute(self, hours: Int) -> Int {
-  min((@clock * 60 * hours + ticks / 2) / ticks, 60 * hours - 1)
-}
-
 // Goes the short way round, which may be through midnight or the new year.
 pub fn Instant.halfway_to(self, other: Instant) -> Instant {
   Instant { date: halfway(@date, other.date), clock: halfway(@clock, other.clock) }

@@ -4,7 +4,7 @@ import ./world { World }
 
 // A plain model, which tries every minute.
 fn has_a_minute_on_the_plate(design: Design) -> Bool {
-  for minute in 0..design.minutes_in_cycle() {
+  for minute in 0..minutes.in_cycle(design) {
     if light_at(design, minute) == :on_plate { return true }
   }
 
@@ -51,8 +51,8 @@ test "the longest cycle is searched in few leaps, even if the tip only just miss
   world = World { half_days: 1999, tilt, stretch: 0.7, perihelion: 270.0 }
   design = Design { dial: Dial { world, latitude, pin_height }, hours: 96 }
   var minute = 0, count = 0
-  while minute < design.minutes_in_cycle() {
-    minute += leap_to_landing(design, design.sun_at(minute))
+  while minute < minutes.in_cycle(design) {
+    minute += leap_to_landing(design, minutes.sun_at(design, minute))
     count += 1
   }
 

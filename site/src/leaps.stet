@@ -4,6 +4,7 @@
 import math { tau }
 import ./design { Design }
 import ./dial { Dial, field_radius }
+import ./minutes
 import ./orbit { perihelion_haste }
 import ./sky { Sun }
 
@@ -14,7 +15,7 @@ data Drift { by_spin: F64, by_orbit: F64 }
 // How many minutes, beginning with one that has this sun, are sure to have the same light.
 pub fn leap(design: Design, sun: Sun) -> Int {
   (dial, world) = (design.dial, design.dial.world)
-  whole_cycle = design.minutes_in_cycle()
+  whole_cycle = minutes.in_cycle(design)
 
   // Here the sun never leaves the horizon, so it's always dark.
   if world.tilt == 0.0 and dial.latitude.abs() == 90.0 { return whole_cycle }
@@ -59,12 +60,12 @@ pub fn leap_to_landing(design: Design, sun: Sun) -> Int {
 
   // The declination changes fastest at an equinox, and with no tilt it never does.
   drift = mean_orbit(design) * perihelion_haste(world.stretch) * world.tilt.to_radians().sin()
-  max(leap(design, sun), (shortfall / drift).floor().to_int_clamped(1, design.minutes_in_cycle()))
+  max(leap(design, sun), (shortfall / drift).floor().to_int_clamped(1, minutes.in_cycle(design)))
 }
 
 // In radians a minute.
 fn mean_orbit(design: Design) -> F64 {
-  tau / (design.dial.world.days_per_year() * F64(design.minutes_in_day()))
+  tau / (design.dial.world.days_per_year() * F64(minutes.in_day(design)))
 }
 
 // The least time that it can take, if `east` starts as given and grows at the sun's top speed.

@@ -8,8 +8,9 @@ fn expect_safe_leaps(design: Design, from: Int, to: Int) {
   for minute in from..to {
     // The minutes from here up to `end` are already known to share a light.
     end = max(end, minute + 1)
-    (light, landing) = (light_at(design, minute), minute + leap(design, design.sun_at(minute)))
-    while end < min(landing, design.minutes_in_cycle()) {
+    (light, landing) =
+      (light_at(design, minute), minute + leap(design, minutes.sun_at(design, minute)))
+    while end < min(landing, minutes.in_cycle(design)) {
       expect light_at(design, end) == light
       end += 1
     }
@@ -19,8 +20,8 @@ fn expect_safe_leaps(design: Design, from: Int, to: Int) {
 test "no leap passes over a change of light" (wanted: Design, day: u16) {
   set_time_limit(120s)
   design = on_sliders(wanted)
-  start = Int(day) % design.dial.world.cycle_days() * design.minutes_in_day()
-  expect_safe_leaps(design, start, start + design.minutes_in_day())
+  start = Int(day) % design.dial.world.cycle_days() * minutes.in_day(design)
+  expect_safe_leaps(design, start, start + minutes.in_day(design))
 }
 
 test "nor does one on a slow world, where the orbit moves the sun as much as the spin does" {
@@ -33,7 +34,7 @@ test "nor does one on a slow world, where the orbit moves the sun as much as the
         ] {
           world = World { half_days, tilt, stretch, perihelion }
           design = Design { dial: Dial { world, latitude, longitude: 90.0, pin_height }, hours: 12 }
-          expect_safe_leaps(design, 0, design.minutes_in_cycle())
+          expect_safe_leaps(design, 0, minutes.in_cycle(design))
         }
       }
     }
@@ -48,11 +49,11 @@ test "no leap toward a landing passes over one" (wanted: Design, half_days: FewH
   design.dial.world.half_days = half_days
 
   var next_landing: Int? = none
-  for minute in reverse 0..design.minutes_in_cycle() {
+  for minute in reverse 0..minutes.in_cycle(design) {
     if light_at(design, minute) == :on_plate {
       next_landing = minute
     } else if next_landing is some(landing) {
-      expect minute + leap_to_landing(design, design.sun_at(minute)) <= landing
+      expect minute + leap_to_landing(design, minutes.sun_at(design, minute)) <= landing
     }
   }
 }
@@ -71,8 +72,8 @@ test "the longest cycle is crossed in few leaps, even by a sun that skims the ho
   world = World { half_days: 1999, tilt, stretch: 0.7, perihelion: 270.0 }
   design = Design { dial: Dial { world, latitude, pin_height }, hours: 96 }
   var minute = 0, count = 0
-  while minute < design.minutes_in_cycle() {
-    minute += leap(design, design.sun_at(minute))
+  while minute < minutes.in_cycle(design) {
+    minute += leap(design, minutes.sun_at(design, minute))
     count += 1
   }
 

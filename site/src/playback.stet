@@ -1,4 +1,5 @@
 // The moment that the page is showing, and how it moves on.
+import ./minutes
 import ./workshop
 
 // By `hours` time runs as it really does. By `days` it leaps to the same time on each next day.
@@ -15,14 +16,14 @@ var day_part = 0.25
 
 pub live day = @whole_days % workshop.dial.world.cycle_days()
 live reached = workshop.dial.instant_at(F64(@day) + @day_part)
-pub live minute = @reached.minute(workshop.hours)
+pub live minute = minutes.clock_nearest(workshop.current, @reached)
 
 // A clock that has stopped is on the whole minute that it reads, so the shadow agrees with the
 // almanac.
 pub live now = if @pace == :hours {
   @reached
 } else {
-  workshop.current.instant_of(@day * workshop.current.minutes_in_day() + @minute)
+  minutes.instant_of(workshop.current, @day * minutes.in_day(workshop.current) + @minute)
 }
 
 pub live sun = workshop.dial.sun(@now)
@@ -39,14 +40,13 @@ pub fn go_to_day(chosen: Int) {
 
 pub fn go_to_minute(chosen: Int) {
   @pace = :paused
-  @day_part = F64(chosen) / F64(60 * workshop.hours)
+  @day_part = F64(chosen) / F64(minutes.in_day(workshop.current))
 }
 
 // The minute is counted from day 1 at 00:00.
 pub fn pause_at(chosen: Int) {
-  length = workshop.current.minutes_in_day()
-  go_to_day(chosen / length)
-  go_to_minute(chosen % length)
+  go_to_day(minutes.day_of(workshop.current, chosen))
+  go_to_minute(minutes.clock_of(workshop.current, chosen))
 }
 
 pub fn play_from(days: F64) {

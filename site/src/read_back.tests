@@ -1,9 +1,10 @@
 // Helpers for the tests that open a design and read its drawing back.
 import test_tabs { BrowserTab, css, open_tab }
 import ./curve { Segment }
-import ./design { Design, Light, Setting }
+import ./design { Design, Setting }
 import ./dial { Dial }
 import ./instant { Instant, ticks }
+import ./minutes { Light }
 import ./point { Point }
 
 // The nearest design that the sliders can make, which is the one that the page will show.

@@ -1,8 +1,8 @@
 import ./curve { Curve, Mark }
-import ./design { Design, Light }
+import ./design { Design }
 import ./dial { Dial }
+import ./minutes { Light, shown }
 import ./point { Point }
-import ./runs { shown }
 import ./spells { Spell }
 import ./tracing
 
@@ -31,9 +31,9 @@ pub fn Reversal.light(self) -> Light {
 
 // A spell with a minute on the plate has its serpent, and one with a lit minute isn't at night.
 pub spec fn Reversal.agrees_with_its_minutes(self, design: Design) -> Bool {
-  (start, end) = design.minutes_of(@spell)
-  every minute in start..end {
-    match shown(design, minute % design.minutes_in_cycle()) {
+  span = minutes.of_spell(design, @spell)
+  every minute in span.start..span.end() {
+    match shown(design, minute) {
       :on_plate => @light() == :on_plate
       :off_plate => @light() != :dark
       :dark => true

@@ -88,7 +88,7 @@ fn best_light(design: Design, spell: Spell) -> Light {
   }) else panic("a spell has two ends")
 
   lights =
-    List.filled_by(end - start, i => light_at(design, (start + i) % design.minutes_in_cycle()))
+    List.filled_by(end - start, i => light_at(design, (start + i) % minutes.in_cycle(design)))
   if lights.has(:on_plate) {
     :on_plate
   } else if lights.has(:off_plate) {

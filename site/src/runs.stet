@@ -1,15 +1,16 @@
 // Sorts every minute of a dial's cycle into runs of the same light.
-import ./design { Design, Light, light_of }
+import ./design { Design }
 import ./leaps { leap }
+import ./minutes { Light, light_of, shown }
 
 // The minutes from `start` up to `end`, which is left out.
 pub data Run { start: Int, end: Int, light: Light }
 
 pub fn survey(design: Design) -> List<Run> {
-  claim cover_once(result, design.minutes_in_cycle())
+  claim cover_once(result, minutes.in_cycle(design))
   claim if are_leaps_safe(design) { agree_with_shadow(result, design) }
 
-  total = design.minutes_in_cycle()
+  total = minutes.in_cycle(design)
   var runs = List<Run>(), minute = 0
   while minute < total {
     invariant if minute == 0 { runs.is_empty() } else { cover_once(runs, minute) }
@@ -18,7 +19,7 @@ pub fn survey(design: Design) -> List<Run> {
     // Each leap starts from a minute that was tried, and a safe one keeps its light.
     invariant if are_leaps_safe(design) { agree_with_shadow(runs, design) }
 
-    sun = design.sun_at(minute)
+    sun = minutes.sun_at(design, minute)
     light = light_of(design.dial.fate_under(sun))
     end = min(minute + leap(design, sun), total)
     prove if are_leaps_safe(design) {
@@ -82,17 +83,14 @@ pub spec fn end_of_first(runs: [Run], count: Int) -> Int {
   if count == 0 { 0 } else { runs[count - 1].end }
 }
 
-// What the shadow does with the sliders set to this minute.
-pub spec fn shown(design: Design, minute: Int) -> Light {
-  opaque
-  light_of(design.dial.fate(design.instant_of(minute)))
-}
-
 // No leap passes over a change of light. That rests on trigonometry, so it's only tested.
 pub spec fn are_leaps_safe(design: Design) -> Bool {
   opaque
-  every from in 0..design.minutes_in_cycle() {
-    every minute in from..min(from + leap(design, design.sun_at(from)), design.minutes_in_cycle()) {
+  every from in 0..minutes.in_cycle(design) {
+    every minute in from..min(
+      from + leap(design, minutes.sun_at(design, from)),
+      minutes.in_cycle(design),
+    ) {
       shown(design, minute) == shown(design, from)
     }
   }

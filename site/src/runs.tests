@@ -14,7 +14,7 @@ test "the runs cover each minute once, with its own light" {
     next = run.end
   }
 
-  expect next == design.minutes_in_cycle()
+  expect next == minutes.in_cycle(design)
 }
 
 // The tip reaches the rim when the sun is atan(100 / 380) up, which is 58.97 minutes after six.

@@ -1,6 +1,7 @@
 // The controls that move the shadow.
 import icons { Icon }
 import ./controls { Slider }
+import ./minutes
 import ./playback { Pace }
 import ./words
 import ./workshop
@@ -15,7 +16,7 @@ pub view TimeBar() {
         label="Clock"
         reading={words.clock(playback.minute)}
         position={F64(playback.minute)}
-        high={F64(60 * workshop.hours - 1)}
+        high={F64(minutes.in_day(workshop.current) - 1)}
         on.slide={playback.go_to_minute(value.to_int_clamped())}
       />
     </div>

@@ -1,11 +1,11 @@
 // Chooses the moments that each kind of curve samples. They're close enough together that the sun
 // has no time to set and rise again between two that are marked.
 import ./curve { Curve }
-import ./design { Design, light_of }
+import ./design { Design }
 import ./dial { Dial }
 import ./instant { Instant }
+import ./minutes { Span, light_of, shown }
 import ./orbit
-import ./runs { shown }
 import ./spells { Spell }
 import ./world { World }
 
@@ -57,16 +57,15 @@ pub fn whole_cycle(dial: Dial) -> Curve {
 
 // The path that it takes from the start of a spell to the end.
 pub fn during(design: Design, spell: Spell) -> Curve {
+  spec own = minutes.of_spell(design, spell)
   claim result.is_cast_by(design.dial) and not result.is_loop
-  claim every minute in design.minutes_of(spell).0..design.minutes_of(spell).1 {
-    any sample in result.samples {
-      light_of(sample.fate) == shown(design, minute % design.minutes_in_cycle())
-    }
+  claim every minute in own.start..own.end() {
+    any sample in result.samples { light_of(sample.fate) == shown(design, minute) }
   }
 
-  (start, end) = design.minutes_of(spell)
+  span = minutes.of_spell(design, spell)
   times = times_during(design.dial.world, spell).map(years => design.dial.days_at(years))
-  stops = with_missed_minutes(design, times, start, end).sorted_by(stop => stop.days)
+  stops = with_missed_minutes(design, times, span).sorted_by(stop => stop.days)
   Curve(design.dial, stops.map(stop => stop.instant), is_loop: false)
 }
 
@@ -75,20 +74,20 @@ data Stop { days: F64, instant: Instant }
 
 // A visit to the plate or a glimpse of the sun can fall between two of the times. So this adds each
 // minute whose light isn't that of the time before it or the one after.
-fn with_missed_minutes(design: Design, times: [F64], start: Int, end: Int) -> List<Stop> {
-  claim every minute in start..end { has_light_of(minute, design, result) }
+fn with_missed_minutes(design: Design, times: [F64], span: Span) -> List<Stop> {
+  claim every minute in span.start..span.end() { has_light_of(minute, design, result) }
 
   dial = design.dial
   var stops = times.map(days => Stop { days, instant: dial.instant_at(days) })
   lights = stops.map(stop => light_of(dial.fate(stop.instant)))
-  for minute in start..end {
-    invariant every done in start..minute { has_light_of(done, design, stops) }
+  for minute in span.start..span.end() {
+    invariant every done in span.start..minute { has_light_of(done, design, stops) }
     invariant every at, light in lights { light == light_of(dial.fate(stops[at].instant)) }
 
-    days = F64(minute) / F64(design.minutes_in_day())
-    instant = design.instant_of(minute % design.minutes_in_cycle())
+    days = F64(minute) / F64(minutes.in_day(design))
+    instant = minutes.instant_of(design, minute)
     (light, next) = (light_of(dial.fate(instant)), times.partition_point(time => time < days))
-    prove light == shown(design, minute % design.minutes_in_cycle())
+    prove light == shown(design, minute)
     if lights.get(next - 1) != light and lights.get(next) != light {
       stops.push(Stop { days, instant })
     }
@@ -99,7 +98,7 @@ fn with_missed_minutes(design: Design, times: [F64], start: Int, end: Int) -> Li
 
 spec fn has_light_of(minute: Int, design: Design, stops: [Stop]) -> Bool {
   any stop in stops {
-    light_of(design.dial.fate(stop.instant)) == shown(design, minute % design.minutes_in_cycle())
+    light_of(design.dial.fate(stop.instant)) == shown(design, minute)
   }
 }
 
@@ -107,23 +106,25 @@ spec fn has_light_of(minute: Int, design: Design, stops: [Stop]) -> Bool {
 // that the Clock can show, so it misses no visit to the plate that the almanac sees.
 pub fn through_day(design: Design, day: Int) -> Curve {
   claim result.is_cast_by(design.dial) and not result.is_loop
-  claim every minute in day * design.minutes_in_day()..=(day + 1) * design.minutes_in_day() {
-    any sample in result.samples { sample.instant == design.instant_of(minute) }
+  claim every minute in day * minutes.in_day(design)..(day + 1) * minutes.in_day(design) {
+    any sample in result.samples { sample.instant == minutes.instant_of(design, minute) }
   }
 
-  (length, parts) = (design.minutes_in_day(), steps_per_minute(design))
+  claim any sample in result.samples { sample.instant == minutes.midnight_after(design, day) }
+
+  (length, parts) = (minutes.in_day(design), steps_per_minute(design))
   (first, last) = (day * length, (day + 1) * length)
   var instants = List<Instant>()
   for minute in first..last {
-    invariant every done in first..minute { instants.has(design.instant_of(done)) }
+    invariant every done in first..minute { instants.has(minutes.instant_of(design, done)) }
 
-    instants.push(design.instant_of(minute))
+    instants.push(minutes.instant_of(design, minute))
     for part in 1..parts {
       instants.push(design.dial.instant_at((F64(minute) + F64(part) / F64(parts)) / F64(length)))
     }
   }
 
-  instants.push(design.instant_of(last))
+  instants.push(minutes.midnight_after(design, day))
   Curve(design.dial, instants, is_loop: false)
 }
 
@@ -131,7 +132,7 @@ pub fn through_day(design: Design, day: Int) -> Curve {
 fn steps_per_minute(design: Design) -> Int {
   world = design.dial.world
   turns_in_day = 1.0 + (1.0 + orbit.perihelion_haste(world.stretch)) / world.days_per_year()
-  (360.0 * turns_in_day / F64(design.minutes_in_day())).ceil().to_int_clamped()
+  (360.0 * turns_in_day / F64(minutes.in_day(design))).ceil().to_int_clamped()
 }
 
 // The times that a spell is usually sampled at, in years. They're the same for every dial on the

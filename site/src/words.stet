@@ -1,7 +1,8 @@
 // Puts the dial's numbers into words.
-import ./almanac { Almanac, Crossing, Span }
-import ./design { Design, Light, Setting }
+import ./almanac { Almanac, Crossing }
+import ./design { Design, Setting }
 import ./dial { Dial, Fate }
+import ./minutes { Light, Span }
 import ./notices { Miss, OwnPath }
 import ./reversal { Reversal }
 import ./sky { Sun }
@@ -82,7 +83,7 @@ fn day_at(dial: Dial, years: F64) -> Int {
 }
 
 fn clock_at(design: Design, years: F64) -> Text {
-  clock(design.dial.instant_at(design.dial.days_at(years)).minute(design.hours))
+  clock(minutes.clock_nearest(design, design.dial.instant_at(design.dial.days_at(years))))
 }
 
 pub fn spell_story(world: World, reversal: Reversal) -> Text {
@@ -131,7 +132,7 @@ pub fn crossing(almanac: Almanac, event: Crossing) -> Text {
   (design, minute) = (almanac.design, event.minute)
   name = if event.is_sunrise { "Sunrise" } else { "Sunset" }
   ending = if almanac.is_backward_at(minute) { ", moving backward" } else { "" }
-  "{name} {clock(minute % design.minutes_in_day())}, {compass_point(design.sun_at(minute))}{ending}"
+  "{name} {clock(minutes.clock_of(design, minute))}, {compass_point(minutes.sun_at(design, minute))}{ending}"
 }
 
 pub fn next_crossing(design: Design, event: Crossing) -> Text {
@@ -149,13 +150,13 @@ pub fn sunrise_count(almanac: Almanac) -> Text {
 }
 
 pub fn longest(design: Design, span: Span, is_lit: Bool) -> Text {
-  (days, rest) = (span.length / design.minutes_in_day(), span.length % design.minutes_in_day())
+  (days, rest) = (span.length / minutes.in_day(design), span.length % minutes.in_day(design))
   length = if days == 0 { duration(rest) } else { "{days.with_noun("day")} {duration(rest)}" }
   "Longest {if is_lit { "daylight" } else { "night" }}: {length}, from {day_and_clock(design, span.start)}"
 }
 
 pub fn chart_description(almanac: Almanac) -> Text {
-  total = F64(almanac.design.minutes_in_cycle())
+  total = F64(minutes.in_cycle(almanac.design))
   shares = Light.all.map(
     light => "{brief(100.0 * F64(almanac.minutes_in_all(light)) / total, 1)}% {light.label.lower_ascii()}"
   )
@@ -168,10 +169,10 @@ pub fn chart_description(almanac: Almanac) -> Text {
 }
 
 fn day_and_clock(design: Design, minute: Int) -> Text {
-  "day {minute / design.minutes_in_day() + 1} at {clock(minute % design.minutes_in_day())}"
+  "day {minutes.day_of(design, minute) + 1} at {clock(minutes.clock_of(design, minute))}"
 }
 
-pub fn duration(minutes: Int) -> Text { "{minutes / 60} h {(minutes % 60).zero_pad(2)} min" }
+pub fn duration(length: Int) -> Text { "{length / 60} h {(length % 60).zero_pad(2)} min" }
 
 pub fn clock(minute: Int) -> Text { "{(minute / 60).zero_pad(2)}:{(minute % 60).zero_pad(2)}" }
 
