@@ -178,15 +178,10 @@ pub fn Almanac.is_backward_at(self, minute: Int) -> Bool {
   @spells.any(spell => minutes.is_in_spell(@design, spell, minute))
 }
 
-// The whole minutes of each backward spell that has any. In a cycle of two years, each comes twice.
+// The whole minutes of each of the cycle's backward spells that has any.
 pub fn Almanac.backward_spans(self) -> List<Span> {
-  var spans = List<Span>()
-  for year in 0..@design.dial.world.cycle_years() {
-    for spell in @spells {
-      span = minutes.of_spell(@design, spell.in_year(year))
-      if span.length > 0 { spans.push(span) }
-    }
-  }
-
-  spans
+  spells
+    .through_cycle(@design.dial.world, @spells)
+    .map(spell => minutes.of_spell(@design, spell))
+    .filter(span => span.length > 0)
 }

@@ -23,12 +23,6 @@ pub fn Anniversary.new(design: Design, chosen: DayNumber) -> Anniversary {
   Anniversary { day: index + 1, curve: tracing.through_day(design, index) }
 }
 
-pub fn Anniversary.has_line(self) -> Bool {
-  claim result == @curve.has_a_mark()
-
-  @curve.samples.any(sample => sample.fate is :marked(_))
-}
-
 // Whether the curve is this dial's own shadow, and has every minute from the day's 00:00 to the
 // next midnight.
 pub spec fn Anniversary.is_traced_on(self, design: Design) -> Bool {

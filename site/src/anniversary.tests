@@ -33,7 +33,7 @@ test "there's a line just when the tip lands, and it has the tip's place at ever
   set_time_limit(120s)
   anniversary = Anniversary(design, chosen)
   cuts = anniversary.curve.segments()
-  expect anniversary.has_line() == not cuts.is_empty()
+  expect anniversary.curve.reaches_plate() == not cuts.is_empty()
 
   joined = Set.of(cuts.flat_map(cut => [cut.from.instant, cut.to.instant]))
   length = 60 * design.hours

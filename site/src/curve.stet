@@ -58,6 +58,12 @@ pub fn Curve.new(dial: Dial, instants: [Instant], is_loop: Bool) -> Curve {
 
 pub fn Curve.marks(self) -> List<Mark> { @samples.filter_map(sample => sample.mark()) }
 
+pub fn Curve.reaches_plate(self) -> Bool {
+  claim result == @has_a_mark()
+
+  @samples.any(sample => sample.fate is :marked(_))
+}
+
 // The straight cuts that make up the curve.
 pub fn Curve.segments(self) -> List<Segment> {
   // A cut only joins neighbors that are both marked, so it never passes over a dark sample.

@@ -93,6 +93,10 @@ pub fn Engraving.new(design: Design, chosen_day: DayNumber? = none) -> Engraving
   }
 }
 
+pub fn Engraving.has_serpent(self) -> Bool {
+  @reversals.any(reversal => reversal.ornament is not none)
+}
+
 // An hour has no line if it never reaches the plate, or if it was thinned out.
 pub fn Engraving.line_of(self, hour: Int) -> HourLine? {
   claim if result is some(line) { line.hour == hour and line.detail != :left_out }

@@ -26,7 +26,7 @@ pub view Field(engraving: Engraving) {
     for line in engraving.hour_lines if line.detail != :left_out {
       <Hour line={line} dial={engraving.design.dial}/>
     }
-    if engraving.anniversary is some(line) and line.has_line() {
+    if engraving.anniversary is some(line) and line.curve.reaches_plate() {
       <path class="anniversary" d={path_of(line.curve)} stroke={inks.violet} stroke-width="4.6"/>
     }
     if engraving.trail is some(curve) {

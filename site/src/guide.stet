@@ -39,7 +39,7 @@ pub view Legend() {
         <path d="M-15,3H15" stroke={inks.blue} stroke-width="3"/>
       </Key>
       if workshop.engraved.anniversary is some(line) {
-        if line.has_line() {
+        if line.curve.reaches_plate() {
           <Key meaning="Your anniversary, day {line.day}">
             <path d="M-15,0H15" stroke={inks.violet} stroke-width="4"/>
           </Key>
@@ -58,7 +58,7 @@ pub view Legend() {
           />
         </Key>
       }
-      if workshop.engraved.reversals.any(reversal => reversal.ornament is not none) {
+      if workshop.engraved.has_serpent() {
         <Key meaning="The sun moving backward">
           <g transform="scale(0.22)"><Serpent/></g>
           <path d="M-15,0H15" stroke={inks.red} stroke-width="2.5"/>

@@ -18,7 +18,7 @@ pub table Motto | latin: Str                      | english: Str {
 pub fn Motto.suiting(engraving: Engraving) -> Motto {
   (dial, world) = (engraving.design.dial, engraving.design.dial.world)
   if engraving.tally.marked == 0 { return :sunless }
-  if engraving.reversals.any(reversal => reversal.ornament is not none) { return :backward }
+  if engraving.has_serpent() { return :backward }
   if not engraving.reversals.is_empty() { return :secretive }
   if dial.latitude.abs() + world.tilt > 90.0 { return :nightless }
   if world.stretch >= 0.09 { return :hurried }

@@ -23,8 +23,8 @@ pub fn own_path(engraving: Engraving) -> OwnPath? {
   claim if result is some(:missed(miss)) { is_true_to_say(engraving, miss) }
 
   curve = try engraving.trail
-  if not curve.marks().is_empty() { return :on_plate }
-  if engraving.anniversary is some(line) and line.has_line() { return none }
+  if curve.reaches_plate() { return :on_plate }
+  if engraving.anniversary is some(line) and line.curve.reaches_plate() { return none }
   if engraving.tally.marked > 0 { :missed(miss_of(engraving)) } else { none }
 }
 
@@ -38,8 +38,7 @@ pub fn why_bare(engraving: Engraving) -> Miss? {
 
 // A spell's samples may catch a graze that falls between two minutes.
 fn miss_of(engraving: Engraving) -> Miss {
-  has_serpent = engraving.reversals.any(reversal => reversal.ornament is not none)
-  if has_serpent or ever_lands(engraving.design) { :only_grazes } else { :never_lands }
+  if engraving.has_serpent() or ever_lands(engraving.design) { :only_grazes } else { :never_lands }
 }
 
 // If the leaps are safe, the tip is said never to land just when no minute shows it on the plate,

@@ -78,14 +78,9 @@ pub fn find_reversals(design: Design) -> List<Reversal> {
   reversals
 }
 
-// In a cycle of two years each spell comes twice, at opposite times of day.
+// The cycle's spells, in the order that they begin by this dial's own day and clock.
 fn spells_in_order(dial: Dial) -> List<Spell> {
-  yearly = spells.find(dial.world)
-  var found = List<Spell>()
-  for year in 0..dial.world.cycle_years() {
-    for first in yearly { found.push(first.in_year(year)) }
-  }
-
+  found = spells.through_cycle(dial.world, spells.find(dial.world))
   found.sorted_by(spell => dial.days_at(spell.start).floor_mod(F64(dial.world.cycle_days())))
 }
 

@@ -17,11 +17,6 @@ pub fn Spell.length(self) -> F64 { @end - @start }
 
 pub fn Spell.covers(self, years: F64) -> Bool { (years - @start).floor_mod(1.0) < @length() }
 
-// The same spell, so many years later.
-pub fn Spell.in_year(self, year: Int) -> Spell {
-  Spell { start: @start + F64(year), end: @end + F64(year) }
-}
-
 // How many degrees the sun gives back, measured round the pole.
 pub fn Spell.retreat(self, world: World) -> F64 {
   eastward = right_ascension(world, @end) - right_ascension(world, @start)
@@ -52,6 +47,19 @@ pub fn find(world: World) -> List<Spell> {
   }
 
   spells.sorted_by(spell => spell.start)
+}
+
+// Repeats a year's spells through the cycle, year by year. In a cycle of two years each comes twice,
+// at opposite times of day.
+pub fn through_cycle(world: World, yearly: [Spell]) -> List<Spell> {
+  var spells = List<Spell>()
+  for year in 0..world.cycle_years() {
+    for spell in yearly {
+      spells.push(Spell { start: spell.start + F64(year), end: spell.end + F64(year) })
+    }
+  }
+
+  spells
 }
 
 // Against the stars, the planet turns once more than it has days.
