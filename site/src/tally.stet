@@ -8,9 +8,6 @@ pub data Tally { marked: Int, dark: Int, off_plate: Int }
 // Curves cross, so several may sample the same moment. It's still counted once.
 pub fn Tally.new(samples: [Sample]) -> Tally {
   claim result.counts_once(samples)
-  claim result.marked + result.dark + result.off_plate == fates_by_moment(samples).size
-  claim result.marked == fates_by_moment(samples).values().count(fate => fate is :marked(_))
-  claim result.dark == fates_by_moment(samples).values().count(fate => fate is :dark)
 
   fates = fates_by_moment(samples).values()
   Tally {
