@@ -180,8 +180,7 @@ pub fn Almanac.is_backward_at(self, minute: Int) -> Bool {
 
 // The whole minutes of each of the cycle's backward spells that has any.
 pub fn Almanac.backward_spans(self) -> List<Span> {
-  spells
-    .through_cycle(@design.dial.world, @spells)
+  spells.through_cycle(@design.dial.world, @spells)
     .map(spell => minutes.of_spell(@design, spell))
     .filter(span => span.length > 0)
 }

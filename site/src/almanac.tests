@@ -1,6 +1,7 @@
 import ./dial { Dial }
+import ./fixtures { HalfDaysUpTo40, slow_design }
+import ./plain_models { light_at }
 import ./presets { Preset }
-import ./read_back { light_at, on_sliders }
 import ./words
 import ./world { World }
 
@@ -47,16 +48,12 @@ test "each preset's almanac matches a plain model" {
 }
 
 // The model tries every minute, so these have up to 20 days in a year.
-type FewHalfDays = Int where 1 <= it <= 40
-
-test "so does any slow world's" (wanted: Design, half_days: FewHalfDays) {
+test "so does any slow world's" (wanted: Design, half_days: HalfDaysUpTo40) {
   set_time_limit(120s)
-  var design = on_sliders(wanted)
-  design.dial.world.half_days = half_days
-  expect_matches_model(design)
+  expect_matches_model(slow_design(wanted, half_days))
 }
 
-test "so does that of the ticket's longest cycle" {
+test "so does that of the longest cycle, two years of 999½ days" {
   set_time_limit(120s)
   world = World { half_days: 1999, tilt: 60.0, stretch: 0.7, perihelion: 270.0 }
   expect_matches_model(Design { dial: Dial { world, latitude: 55.0, pin_height: 160 }, hours: 6 })

@@ -1,5 +1,5 @@
+import ./plain_models { light_at }
 import ./presets { Preset }
-import ./read_back { light_at }
 import ./world { World }
 
 test read_day {

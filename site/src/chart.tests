@@ -1,6 +1,7 @@
 import ./dial { Dial }
+import ./fixtures { HalfDaysUpTo12, slow_design }
+import ./plain_models { light_at }
 import ./presets { Preset }
-import ./read_back { light_at, on_sliders }
 import ./spells
 import ./world { World }
 
@@ -36,16 +37,12 @@ fn expect_true_chart(design: Design) {
 }
 
 // Every minute is read back, so these have up to 6 days in a year.
-type FewHalfDays = Int where 1 <= it <= 12
-
 test "the chart draws each minute once in its own color, and in red just if it's backward" (
   wanted: Design,
-  half_days: FewHalfDays,
+  half_days: HalfDaysUpTo12,
 ) {
   set_time_limit(120s)
-  var design = on_sliders(wanted)
-  design.dial.world.half_days = half_days
-  expect_true_chart(design)
+  expect_true_chart(slow_design(wanted, half_days))
 }
 
 test "a minute whose date is rounded into a spell is red" {

@@ -1,7 +1,5 @@
+import ./fixtures { plain }
 import ./point { center }
-import ./world { World }
-
-const plain = World { half_days: 730, tilt: 0.0, stretch: 0.0, perihelion: 0.0 }
 
 fn through(hours: [F64], is_loop: Bool) -> Curve {
   Curve(Dial { world: plain, latitude: 0.0 }, hours.map(hour => Instant(0.0, hour / 24.0)), is_loop)

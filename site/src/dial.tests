@@ -1,5 +1,4 @@
-// With no tilt and a round orbit, the sun keeps to the equator and to the clock.
-const plain = World { half_days: 730, tilt: 0.0, stretch: 0.0, perihelion: 0.0 }
+import ./fixtures { plain }
 
 fn fate_at(latitude: Latitude, hour: F64) -> Fate {
   Dial { world: plain, latitude }.fate(Instant(0.0, hour / 24.0))

@@ -1,8 +1,7 @@
 import ./dial { Dial }
+import ./fixtures { plain }
 import ./point { Point }
 import ./world { World, mercury }
-
-const plain = World { half_days: 730, tilt: 0.0, stretch: 0.0, perihelion: 0.0 }
 
 test "the tally for a plain world's equator matches one worked out by hand" {
   engraving = Engraving(Design { dial: Dial { world: plain, latitude: 0.0 }, hours: 6 })

@@ -2,12 +2,11 @@
 // the curves that the claims are about.
 import test_tabs { BrowserTab, css, open_tab }
 import ./design { Design }
+import ./fixtures { on_sliders }
+import ./plain_models { is_before_midsummer }
 import ./point { center }
 import ./presets { Preset }
-import ./read_back {
-  dark_numerals, expect_drawn, is_before_midsummer, on_sliders, open_design, pale_numerals,
-  place_of, strokes,
-}
+import ./read_back { dark_numerals, expect_drawn, open_design, pale_numerals, place_of, strokes }
 import ./tracing
 import ./world { World, earth }
 

@@ -1,7 +1,9 @@
 import test_tabs { BrowserTab, css, open_tab, wait }
 import ./design { Design }
+import ./fixtures { HalfDaysUpTo4, slow_design }
 import ./minutes
-import ./read_back { light_at, on_sliders, open_design, strokes }
+import ./plain_models { light_at }
+import ./read_back { open_design, strokes }
 
 with test_tabs
 
@@ -73,15 +75,12 @@ test "the notice over a bare plate tells a graze from no landing, even while Day
   expect not tab.has_text(css("main"), "never lands")
 }
 
-type FewHalfDays = Int where 1 <= it <= 4
-
 test "on any slow dial, the page points to the green path just when it's drawn" (
   wanted: Design,
-  half_days: FewHalfDays,
+  half_days: HalfDaysUpTo4,
 ) {
   set_time_limit(10m)
-  var design = on_sliders(Design { ..wanted, hours: 6 })
-  design.dial.world.half_days = half_days
+  design = slow_design(Design { ..wanted, hours: 6 }, half_days)
   tab = open_design(design)
 
   is_bare = tab.count(css(`.marks path:not([d=""])`)) == 0

@@ -1,7 +1,7 @@
 import ./curve { Segment }
 import ./engraving { Engraving }
+import ./plain_models { is_before_midsummer }
 import ./point { center }
-import ./read_back { is_before_midsummer }
 import ./world { World, earth }
 
 expect by_importance(12) == [6, 12, 3, 9, 5, 7, 4, 8, 2, 10, 1, 11]

@@ -3,9 +3,10 @@ import test_tabs { BrowserTab, css, open_tab }
 import ./design { Design }
 import ./dial { Dial }
 import ./engraving { Engraving }
+import ./fixtures { on_sliders }
 import ./labels
 import ./point { Point, center }
-import ./read_back { on_sliders, open_design, pin_foot, place_of, saved_plate, strokes }
+import ./read_back { open_design, pin_foot, place_of, saved_plate, strokes }
 import ./world { World }
 
 with test_tabs

@@ -1,5 +1,6 @@
 import ./dial { Dial }
-import ./read_back { light_at, on_sliders }
+import ./fixtures { HalfDaysUpTo12, slow_design }
+import ./plain_models { light_at }
 import ./world { World }
 
 // A plain model, which tries every minute.
@@ -11,19 +12,17 @@ fn has_a_minute_on_the_plate(design: Design) -> Bool {
   false
 }
 
-type FewHalfDays = Int where 1 <= it <= 12
 type LowTilt = F64 where 0.0 <= it <= 4.0
 
 // Mistakes gather where the tip all but misses the plate, so this closes in on that latitude. With
 // so little tilt, the tip never lands at a pole.
 test "the tip is found to land just when it does at some minute, however briefly" (
   wanted: Design,
-  half_days: FewHalfDays,
+  half_days: HalfDaysUpTo12,
   low_tilt: LowTilt,
 ) {
   set_time_limit(120s)
-  var design = on_sliders(wanted)
-  design.dial.world.half_days = half_days
+  var design = slow_design(wanted, half_days)
   design.hours = min(design.hours, 24)
   design.set(:tilt, each(design.dial.world.tilt, low_tilt))
 

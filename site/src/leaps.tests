@@ -1,5 +1,6 @@
 import ./dial { Dial }
-import ./read_back { light_at, on_sliders }
+import ./fixtures { HalfDaysUpTo24, on_sliders, slow_design }
+import ./plain_models { light_at }
 import ./world { World }
 
 // Leaps from each of these minutes, and tries every minute that's passed over.
@@ -41,12 +42,9 @@ test "nor does one on a slow world, where the orbit moves the sun as much as the
   }
 }
 
-type FewHalfDays = Int where 1 <= it <= 24
-
-test "no leap toward a landing passes over one" (wanted: Design, half_days: FewHalfDays) {
+test "no leap toward a landing passes over one" (wanted: Design, half_days: HalfDaysUpTo24) {
   set_time_limit(120s)
-  var design = on_sliders(wanted)
-  design.dial.world.half_days = half_days
+  design = slow_design(wanted, half_days)
 
   var next_landing: Int? = none
   for minute in reverse 0..minutes.in_cycle(design) {

@@ -2,38 +2,10 @@
 import test_tabs { BrowserTab, css, open_tab }
 import ./curve { Segment }
 import ./design { Design, Setting }
-import ./dial { Dial }
-import ./instant { Instant, ticks }
-import ./minutes { Light }
 import ./point { Point }
-
-// The nearest design that the sliders can make, which is the one that the page will show.
-pub fn on_sliders(wanted: Design) -> Design {
-  var design = wanted
-  for setting in Setting.all { design.set(setting, wanted.get(setting)) }
-
-  design
-}
 
 pub fn open_design(design: Design) -> BrowserTab {
   open_tab("/?{Setting.all.map(setting => "{setting.name}={design.get(setting)}").join("&")}")
-}
-
-// What the shadow does at one minute of the cycle, worked out by itself.
-pub fn light_at(design: Design, minute: Int) -> Light {
-  length = 60 * design.hours
-  days = F64(minute / length) + F64(minute % length) / F64(length)
-  match design.dial.fate(design.dial.instant_at(days)) {
-    :marked(_) => :on_plate
-    :off_plate => :off_plate
-    :dark => :dark
-  }
-}
-
-// Whether the date is from midwinter up to midsummer, which is left out.
-pub fn is_before_midsummer(dial: Dial, at: Instant) -> Bool {
-  (winter, summer) = (Instant(dial.midwinter(), 0.0).date, Instant(dial.midsummer(), 0.0).date)
-  (at.date - winter).floor_mod(ticks) < (summer - winter).floor_mod(ticks)
 }
 
 pub const pale_numerals = `.numeral[fill="#96621f"][font-style="italic"]`

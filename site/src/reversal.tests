@@ -1,5 +1,6 @@
+import ./fixtures { HalfDaysUpTo8 }
 import ./instant { Instant }
-import ./read_back { light_at }
+import ./plain_models { light_at }
 import ./world { World }
 
 test "a spell that comes at 18:00 is seen at noon from 90° west, unless it's in the polar night" {
@@ -10,7 +11,6 @@ test "a spell that comes at 18:00 is seen at noon from 90° west, unless it's in
   expect winter.viewpoint(dial) is none
 }
 
-type FewHalfDays = Int where 1 <= it <= 8
 type WholeLongitude = Int where -180 <= it <= 180
 
 fn is_seen_from(dial: Dial, longitude: F64, spell: Spell) -> Bool {
@@ -20,7 +20,7 @@ fn is_seen_from(dial: Dial, longitude: F64, spell: Spell) -> Bool {
 // Mistakes gather where a spell is about to go out of sight, so this walks from pole to pole.
 test "a spell has a viewpoint if any longitude sees it, and is seen from there" (
   drawn: Dial,
-  half_days: FewHalfDays,
+  half_days: HalfDaysUpTo8,
   elsewhere: WholeLongitude,
 ) {
   set_time_limit(120s)
@@ -61,7 +61,7 @@ test "a crowded serpent moves to the nearest clear mark, and stays if there's no
 // A steep tilt brings a spell at each solstice, so there are more serpents to collide.
 test "on any slow world, a serpent moves only to get clear, and no farther than it has to" (
   drawn: Dial,
-  half_days: FewHalfDays,
+  half_days: HalfDaysUpTo8,
 ) {
   set_time_limit(120s)
   world = World { ..drawn.world, half_days, tilt: each(drawn.world.tilt, 85.0) }
@@ -102,7 +102,7 @@ fn best_light(design: Design, spell: Spell) -> Light {
 // be.
 test "a spell is never given less light than one of its minutes has" (
   drawn: Dial,
-  half_days: FewHalfDays,
+  half_days: HalfDaysUpTo8,
 ) {
   set_time_limit(120s)
   world = World { ..drawn.world, half_days, stretch: max(drawn.world.stretch, 0.6) }

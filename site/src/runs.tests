@@ -1,6 +1,7 @@
 import ./dial { Dial }
+import ./fixtures { plain }
+import ./plain_models { light_at }
 import ./presets { Preset }
-import ./read_back { light_at }
 import ./world { World }
 
 test "the runs cover each minute once, with its own light" {
@@ -19,7 +20,7 @@ test "the runs cover each minute once, with its own light" {
 
 // The tip reaches the rim when the sun is atan(100 / 380) up, which is 58.97 minutes after six.
 test "a plain day on the equator has five runs" {
-  world = World { half_days: 2, tilt: 0.0, stretch: 0.0, perihelion: 0.0 }
+  world = World { ..plain, half_days: 2 }
   expect survey(Design { dial: Dial { world, latitude: 0.0 } }) == [
     Run { start: 0, end: 361, light: :dark },
     Run { start: 361, end: 419, light: :off_plate },

@@ -49,8 +49,8 @@ pub fn find(world: World) -> List<Spell> {
   spells.sorted_by(spell => spell.start)
 }
 
-// Repeats a year's spells through the cycle, year by year. In a cycle of two years each comes twice,
-// at opposite times of day.
+// Repeats a year's spells through the cycle, year by year. In a cycle of two years each comes
+// twice, at opposite times of day.
 pub fn through_cycle(world: World, yearly: [Spell]) -> List<Spell> {
   var spells = List<Spell>()
   for year in 0..world.cycle_years() {

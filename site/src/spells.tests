@@ -1,7 +1,6 @@
+import ./fixtures { HalfDaysUpTo16 }
 import ./instant { Instant }
 import ./world { Bearing, Stretch, Tilt, earth, mars, mercury }
-
-type FewHalfDays = Int where 1 <= it <= 16
 
 fn Spell.middle(self) -> F64 { (@start + @end) / 2.0 }
 
@@ -34,7 +33,7 @@ fn westward_turn(world: World, years: F64) -> F64 {
 }
 
 test "the spells are when a watcher sees the sun go east" (
-  half_days: FewHalfDays,
+  half_days: HalfDaysUpTo16,
   tilt: Tilt,
   stretch: Stretch,
   perihelion: Bearing,
