@@ -3,7 +3,7 @@ import test_tabs { BrowserTab, becomes_true, css, open_tab }
 import ./design { Design, Setting }
 import ./point { Point, center }
 import ./presets { Preset }
-import ./read_back { expect_drawn, pin_foot, saved_plate, strokes }
+import ./read_back { expect_drawn, pin_foot, saved_plate, strokes, tip_at }
 import ./tracing
 
 with test_tabs
@@ -22,16 +22,6 @@ fn only_stroke(tab: BrowserTab) -> List<Point> {
 // All that the legend says about the anniversary.
 fn legend(tab: BrowserTab) -> List<Text> {
   tab.texts(css(".legend li")).filter(text => text.contains("anniversary"))
-}
-
-// Where the moving shadow's tip is once the Clock is set to this minute, if it's on the plate.
-fn tip_at(tab: BrowserTab, minute: Int) -> Point? {
-  tab.type("Clock", "{minute}")
-  if tab.count(css(".tip")) == 0 { return none }
-
-  [x, y] = ["cx", "cy"].filter_map(name => tab.attribute(css(".tip"), name)?.to_float())
-    else panic("the tip has no place")
-  Point { x, y }
 }
 
 // Expects that the stroke is the tip's path on the day that's showing, from the minute when it

@@ -1,23 +1,9 @@
-import test_tabs { BrowserTab, css, open_tab, wait }
+import test_tabs { BrowserTab, css, wait }
+import ./read_back { moment, open_paused }
 
 with test_tabs
 
 const longest_cycle = "/?days=999.5&tilt=60&stretch=0.7&latitude=55&hours=6"
-
-// Pauses on day 1 at 00:00, and gives the almanac its second.
-pub fn open_almanac(address: Str, preset: Str? = none) -> BrowserTab {
-  tab = open_tab(address)
-  if preset is some(name) { tab.click(name) }
-  tab.type("Clock", "0")
-  wait(1s)
-  tab
-}
-
-// The Clock and Day sliders, as they're read out.
-pub fn moment(tab: BrowserTab) -> Text {
-  readings = tab.texts(css(".time-bar .reading"))
-  "day {readings[1].cut(' ').0} at {readings[0]}"
-}
 
 fn listed(tab: BrowserTab) -> List<Text> { tab.texts(css(".crossings > *")) }
 fn in_red(tab: BrowserTab) -> List<Text> { tab.texts(css(".daylight .is-backward")) }
@@ -25,7 +11,7 @@ fn times(tab: BrowserTab) -> List<Text> { tab.texts(css(".times dd")) }
 fn records(tab: BrowserTab) -> List<Text> { tab.texts(css(".records > :not(h3)")) }
 
 test "Earth's first day and its records, which follow the hours but not the pin" {
-  tab = open_almanac("/", preset: "Earth")
+  tab = open_paused("/", preset: "Earth")
   expect listed(tab) == ["Sunrise 07:34, southeast", "Sunset 16:36, southwest"]
   expect tab.texts(css(".times dt")) == ["On the plate", "Off the plate", "Dark"]
   expect times(tab) == ["5 h 46 min", "3 h 16 min", "14 h 58 min"]
@@ -46,7 +32,7 @@ test "Earth's first day and its records, which follow the hours but not the pin"
 }
 
 test "at 90° E on Ouroboros the sun comes back up in the southwest, and both records are ties" {
-  tab = open_almanac("/?longitude=90")
+  tab = open_paused("/?longitude=90")
   expect listed(tab) == [
     "Sunrise 03:34, northeast",
     "Sunset 14:22, west",
@@ -62,7 +48,7 @@ test "at 90° E on Ouroboros the sun comes back up in the southwest, and both re
 }
 
 test "a sunrise's button pauses on its first lit minute, and leaves the address and Back alone" {
-  tab = open_almanac("/")
+  tab = open_paused("/")
   tab.type("Longitude", "90")
   wait(1s)
   address = tab.address()
@@ -79,7 +65,7 @@ test "a sunrise's button pauses on its first lit minute, and leaves the address 
 }
 
 test "Mercury's sun is dark on the horizon, and its night runs round into the same day" {
-  tab = open_almanac("/", preset: "Mercury")
+  tab = open_paused("/", preset: "Mercury")
   expect listed(tab) == ["Sunrise 06:01, east", "Sunset 18:00, west"]
   expect times(tab) == ["9 h 47 min", "2 h 12 min", "12 h 01 min"]
   expect records(tab) == [
@@ -90,7 +76,7 @@ test "Mercury's sun is dark on the horizon, and its night runs round into the sa
 }
 
 test "a sun can rise three times in one day" {
-  tab = open_almanac("/?days=0.5&tilt=0&stretch=0.206&latitude=0&longitude=90")
+  tab = open_paused("/?days=0.5&tilt=0&stretch=0.206&latitude=0&longitude=90")
   expect listed(tab) == [
     "Sunrise 05:01, east",
     "Sunset 06:00, east, moving backward",
@@ -104,7 +90,7 @@ test "a sun can rise three times in one day" {
 }
 
 test "on Thule most days have neither, and lead to the next" {
-  tab = open_almanac("/", preset: "Thule")
+  tab = open_paused("/", preset: "Thule")
   expect records(tab) == [
     "1 sunrise in 24 days",
     "Longest daylight: 10 days 44 h 04 min, from day 23 at 00:36",
@@ -127,14 +113,14 @@ test "on Thule most days have neither, and lead to the next" {
 }
 
 test "a sun that never rises has no next sunrise and no records" {
-  tab = open_almanac("/?tilt=0&latitude=90")
+  tab = open_paused("/?tilt=0&latitude=90")
   expect listed(tab) == ["It's dark all day."]
   expect times(tab) == ["0 h 00 min", "0 h 00 min", "24 h 00 min"]
   expect records(tab) == ["The sun never rises."]
 }
 
 test "the longest cycle is exact to its last day" {
-  tab = open_almanac(longest_cycle)
+  tab = open_paused(longest_cycle)
   expect records(tab) == [
     "434 sunrises in 1,999 days",
     "Longest daylight: 745 days 3 h 32 min, from day 128 at 01:16",
@@ -146,7 +132,7 @@ test "the longest cycle is exact to its last day" {
 }
 
 test "the day's list follows playback" {
-  tab = open_almanac("/?longitude=90")
+  tab = open_paused("/?longitude=90")
   first = listed(tab)
   tab.click("Play the days")
   wait(1500ms)
@@ -156,7 +142,7 @@ test "the day's list follows playback" {
 }
 
 test "it's marked as out of date until it has caught up with the last of several changes" {
-  tab = open_almanac("/?longitude=90")
+  tab = open_paused("/?longitude=90")
   expect tab.count(css(".catching-up")) == 0
 
   tab.click("Earth")
@@ -178,7 +164,7 @@ test "it's marked as out of date until it has caught up with the last of several
 
 test "it's under the sliders, the plate keeps its size, and nothing runs off the side" {
   set_time_limit(120s)
-  tab = open_almanac(each("/?longitude=90&hours=96", longest_cycle))
+  tab = open_paused(each("/?longitude=90&hours=96", longest_cycle))
   for (width, height, plate) in [
     (1920, 1080, 940.0), (1024, 768, 628.0), (390, 800, 368.0), (320, 640, 294.4),
   ] {
@@ -193,14 +179,14 @@ test "it's under the sliders, the plate keeps its size, and nothing runs off the
 test "in a short window, the plate stays in sight of the last setting" {
   // An anniversary adds a row for its "Remove" button.
   (address, scroll) = each(("/", 260.0), ("/?anniversary=1", 300.0))
-  tab = open_almanac(address)
+  tab = open_paused(address)
   tab.resize(1366, 600)
   tab.scroll_by(css("html"), 0.0, scroll)
   expect tab.bounding_box("Copy link").y < 600.0 and tab.bounding_box(css(".plate")).y >= 0.0
 }
 
 test "on a phone, the settings hold still as the day's list grows and shrinks" {
-  tab = open_almanac("/?longitude=90")
+  tab = open_paused("/?longitude=90")
   tab.resize(390, 800)
   height = tab.bounding_box(css(".daylight")).height
   tab.type("Day", "1")
@@ -217,7 +203,7 @@ test "on a phone, the settings hold still as the day's list grows and shrinks" {
 // Each button is used, and the shadow is read there and a minute before.
 test "the shadow comes and goes just where the almanac says, and takes turns all the way round" {
   set_time_limit(120s)
-  tab = open_almanac(each("/?longitude=90", "/?days=2.5&tilt=80&latitude=-10&hours=96"))
+  tab = open_paused(each("/?longitude=90", "/?days=2.5&tilt=80&latitude=-10&hours=96"))
   var was_lit: Bool? = none
   days = (tab.attribute("Day", "max")?.to_int() else panic("no slider")) + 1
   for day in 0..=days {
@@ -238,7 +224,7 @@ test "the shadow comes and goes just where the almanac says, and takes turns all
 }
 
 test "a paused shadow is on the minute that the Clock reads, even if it stopped between two" {
-  tab = open_almanac("/?days=365&tilt=0&stretch=0&latitude=0")
+  tab = open_paused("/?days=365&tilt=0&stretch=0&latitude=0")
   tab.type("Clock", "1078")
   expect tab.count(css(".streak")) == 1
 
@@ -251,7 +237,7 @@ test "a paused shadow is on the minute that the Clock reads, even if it stopped 
 
 test "a day's three times are what the shadow shows, with the Clock set to each minute" {
   set_time_limit(120s)
-  tab = open_almanac("/?longitude=90&hours=6")
+  tab = open_paused("/?longitude=90&hours=6")
   tab.type("Day", "1")
   var counts = [0; 3]
   for minute in 0..360 {

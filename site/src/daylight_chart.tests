@@ -1,7 +1,6 @@
 import test_tabs { BrowserTab, css, open_blank_tab, wait }
-import ./daylight { moment, open_almanac }
 import ./presets { Preset }
-import ./read_back { open_design }
+import ./read_back { moment, open_design, open_paused }
 
 with test_tabs
 
@@ -24,13 +23,13 @@ test "the page draws the chart that was laid out" {
 }
 
 test "a spell at night runs round from the last day's row to the first" {
-  tab = open_almanac("/", preset: "Mercury")
+  tab = open_paused("/", preset: "Mercury")
   expect tab.attribute(css(".spell-mark:first-of-type .spell-line"), "d")
     == "M1407,0.5H1440M0,0.5H34"
 }
 
 test "the chart is labeled, keyed and described" {
-  tab = open_almanac(three_dawns)
+  tab = open_paused(three_dawns)
   expect tab.texts(css(".clock-axis > *")) == ["Clock", "00:00", "06:00", "12:00", "18:00", "24:00"]
   expect tab.texts(css(".chart-key li"))
     == ["On the plate", "Off the plate", "Dark", "Moving backward", "Now"]
@@ -53,19 +52,19 @@ test "the chart is labeled, keyed and described" {
 }
 
 test "a day with three sunrises has four bars of dark round its light, and two spells" {
-  tab = open_almanac(three_dawns)
+  tab = open_paused(three_dawns)
   expect tab.attribute(css(".plot .is-dark"), "d")
     == "M0,0H301v1H0ZM360,0H420v1H360ZM1021,0H1081v1H1021ZM1140,0H1440v1H1140Z"
   expect tab.count(css(".spell-line")) == 2 and tab.count(css(".dashed")) == 0
 }
 
 test "where the rows are thin, a spell's line is dashed so that the light shows through" {
-  tab = open_almanac("/?days=60&tilt=85&stretch=0.7")
+  tab = open_paused("/?days=60&tilt=85&stretch=0.7")
   expect tab.count(css(".dashed .spell-line")) == 1
 }
 
 test "the marker follows the sliders and playback" {
-  tab = open_almanac("/", preset: "Thule")
+  tab = open_paused("/", preset: "Thule")
   tab.type("Day", "14")
   tab.type("Clock", "720")
   expect tab.attribute(css(".marker"), "cx") == "25.02%"

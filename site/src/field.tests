@@ -6,7 +6,9 @@ import ./fixtures { on_sliders }
 import ./plain_models { is_before_midsummer }
 import ./point { center }
 import ./presets { Preset }
-import ./read_back { dark_numerals, expect_drawn, open_design, pale_numerals, place_of, strokes }
+import ./read_back {
+  dark_numerals, expect_drawn, open_design, pale_numerals, place_of, points, strokes,
+}
 import ./tracing
 import ./world { World, earth }
 
@@ -77,8 +79,7 @@ fn expect_hours(tab: BrowserTab, design: Design, lines: [HourLine]) {
   expect tab.texts(css(pale_numerals)) == pale.map(line => line.numeral.text)
   expect tab.count(css(dark_numerals)) == labeled.size - pale.size
   for line in pale {
-    inked =
-      strokes(tab.attribute(css(".hour-{line.hour} .sinking"), "d")).flat_map(stroke => stroke)
+    inked = points(tab.attribute(css(".hour-{line.hour} .sinking"), "d"))
     expect inked.any(point => {
       point.distance_to(center) > 379.0 and point.distance_to(line.numeral.middle) < 60.0
     })

@@ -6,7 +6,7 @@ import ./engraving { Engraving }
 import ./fixtures { on_sliders }
 import ./labels
 import ./point { Point, center }
-import ./read_back { open_design, pin_foot, place_of, saved_plate, strokes }
+import ./read_back { open_design, pin_foot, place_of, points, saved_plate }
 import ./world { World }
 
 with test_tabs
@@ -98,9 +98,9 @@ fn expect_tick_on_each_line(design: Design) {
     if tab.count(css(".hour-{hour}")) == 0 { continue }
 
     (top, bottom) = tick_of(tab, hour)
-    marks = ["climbing", "sinking"]
-      .flat_map(half => strokes(tab.attribute(css(".hour-{hour} .{half}"), "d")))
-      .flat_map(stroke => stroke)
+    marks = ["climbing", "sinking"].flat_map(
+      half => points(tab.attribute(css(".hour-{hour} .{half}"), "d"))
+    )
     expect marks.any(
       mark => reaches_out_from(mark, top, -6.0) and reaches_out_from(mark, bottom, 6.0)
     )

@@ -1,4 +1,5 @@
 import test_tabs { css, open_tab }
+import ./read_back { saved_plate }
 
 with test_tabs
 
@@ -44,28 +45,22 @@ test "the saved file is the plate that's showing, with its motto as plain text" 
   tab = open_tab("/")
   tab.click("Mars")
   tab.type("Motto", "<b>")
-  tab.click("Save as SVG")
-  [file] = tab.downloads() else panic("there should be one file")
-  text = file.body.utf8_lossy()
-  expect file.name == "sundial.svg" and text.starts_with(`<svg xmlns="http://www.w3.org/2000/svg"`)
+  text = saved_plate(tab)
+  expect text.starts_with(`<svg xmlns="http://www.w3.org/2000/svg"`)
   expect text.contains("&lt;B&gt;") and text.contains("669 DAYS A YEAR")
   expect text.contains(tab.attribute(css(".hour-12 .climbing"), "d") else panic("noon is drawn"))
 }
 
 test "a motto with U+FFFF or U+FFFE in it is saved without them, since no SVG file can hold them" {
   tab = open_tab("/?motto=a%EF%BF%BFb%EF%BF%BEc")
-  tab.click("Save as SVG")
-  [file] = tab.downloads() else panic("there should be one file")
-  text = file.body.utf8_lossy()
+  text = saved_plate(tab)
   expect not text.contains("\u{FFFF}") and not text.contains("\u{FFFE}")
   expect text.contains(">ABC<")
 }
 
 test "the saved plate keeps its pale, italic numerals" {
   tab = open_tab("/?latitude=53")
-  tab.click("Save as SVG")
-  [file] = tab.downloads() else panic("there should be one file")
-  numerals = file.body.utf8_lossy()
+  numerals = saved_plate(tab)
     .split_text("</text>")
     .list()
     .filter_map(part => part.cut_text(`class="numeral"`).1)

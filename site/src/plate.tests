@@ -1,11 +1,9 @@
 // These read the drawing back, and compare it with figures that were worked out by hand.
 import test_tabs { BrowserTab, css, open_tab, wait }
 import ./point { Point, center }
-import ./read_back { dark_numerals, pale_numerals, pin_foot, place_of, strokes }
+import ./read_back { dark_numerals, pale_numerals, pin_foot, place_of, points, strokes }
 
 with test_tabs
-
-fn points(path: Text?) -> List<Point> { strokes(path).flat_map(stroke => stroke) }
 
 // The pin is at y = 90. The noon sun is 30° up in winter, 45° at the equinoxes and 60° in summer.
 const mild_world = "/?days=100&tilt=15&stretch=0&perihelion=270&latitude=45&pin=100"

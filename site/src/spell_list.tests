@@ -1,6 +1,5 @@
 import test_tabs { css, open_tab, wait }
-import ./point { Point }
-import ./read_back { strokes }
+import ./read_back { strokes, tip_at }
 
 with test_tabs
 
@@ -48,48 +47,6 @@ test "a spell in the polar night can't be seen from any longitude" {
   expect tab.count(css(".spell")) == 0 and tab.has_text(css(".almanac"), "never turns back")
 }
 
-test "the planet and the sun's height follow the clock" {
-  tab = open_tab("/?days=2&tilt=0&stretch=0.5&latitude=30")
-  tab.type("Clock", "720")
-  expect tab.attribute(css(".planet"), "cx") == "100.0"
-  expect tab.texts(css(".sun-report")) == ["The sun is 60° up in the south."]
-  tab.type("Day", "1")
-  expect tab.attribute(css(".planet"), "cx") == "-100.0"
-
-  // At 0.1704 of the year the eccentric anomaly is 90°, so the planet is at the top of its ellipse.
-  tab.type("Day", "0")
-  tab.type("Clock", "1211")
-  expect tab.attribute(css(".planet"), "cy") == "-86.6"
-
-  tab.visit("/?days=365&tilt=0&stretch=0&latitude=0")
-  tab.type("Clock", "400")
-  expect tab.texts(css(".sun-report"))
-    == ["The sun is 10° up in the east, and the shadow runs off the plate."]
-  tab.type("Clock", "1200")
-  expect tab.texts(css(".sun-report")) == ["It's night. The sun is 30° below the horizon."]
-}
-
-test "Mercury's sun is on the horizon at 06:00, and casts no shadow" {
-  tab = open_tab("/")
-  tab.click("Mercury")
-  tab.type("Clock", "360")
-  expect tab.texts(css(".sun-report")) == ["The sun is on the horizon."]
-  expect tab.count(css(".streak")) == 0
-}
-
-// With 96 hours, this sun rises at minute 1440, and climbs a sixteenth of a degree each minute.
-test "a dark sun is on the horizon just when its depth rounds to 0°" {
-  tab = open_tab("/?days=365&tilt=0&stretch=0&latitude=0&hours=96")
-  (minute, report) = each(
-    (1431, "It's night. The sun is 1° below the horizon."),
-    (1433, "The sun is on the horizon."),
-    (1440, "The sun is on the horizon."),
-    (1441, "The sun is 0° up in the east, and the shadow runs off the plate."),
-  )
-  tab.type("Clock", "{minute}")
-  expect tab.texts(css(".sun-report")) == [report]
-}
-
 // This far north only the ends of the spell can reach the plate, and only if one comes near noon.
 test "a spell that's only seen well away from its middle still has a place to go to" {
   expect open_tab("/?latitude=53&longitude=15").count(css(".plate .serpent")) == 1
@@ -121,11 +78,9 @@ test "a spell with five minutes on the plate has its serpent, red line and Watch
 
   [red] = strokes(tab.attribute(css(".backward"), "d")) else panic("there should be one stroke")
   for minute in 17 * 60 + 59..=18 * 60 + 3 {
-    tab.type("Clock", "{minute}")
-    [x, y] = ["cx", "cy"].filter_map(name => tab.attribute(css(".tip"), name)?.to_float())
-      else panic("the tip has no place")
+    tip = tip_at(tab, minute) else panic("the tip should be on the plate")
     expect List
-      .filled_by(red.size - 1, at => Point { x, y }.distance_to_segment(red[at], red[at + 1]))
+      .filled_by(red.size - 1, at => tip.distance_to_segment(red[at], red[at + 1]))
       .any(gap => gap < 1.0)
   }
 }

@@ -1,15 +1,8 @@
 // Walks through the page by Tab, in a browser that has layout.
-import test_tabs { BrowserTab, css, open_tab, wait }
+import test_tabs { BrowserTab, css }
+import ./read_back { open_paused }
 
 with test_tabs
-
-fn open_window(address: Str, width: Int, height: Int) -> BrowserTab {
-  tab = open_tab(address)
-  tab.resize(width, height)
-  tab.type("Clock", "720")
-  wait(1s)
-  tab
-}
 
 fn expect_focus_in_sight(tab: BrowserTab, height: Int) {
   box = tab.bounding_box(css(":focus"))
@@ -18,7 +11,7 @@ fn expect_focus_in_sight(tab: BrowserTab, height: Int) {
 
 test "Tab from the Day slider brings the first sunrise into sight" {
   (width, height) = each((1024, 768), (1280, 720))
-  tab = open_window("/", width, height)
+  tab = open_paused("/", window: (width, height), minute: 720)
   tab.press_in("Day", "tab")
   expect tab.is_focused("Sunrise 02:14, northeast")
   expect_focus_in_sight(tab, height)
@@ -35,7 +28,7 @@ test "whatever Tab or Shift+Tab reaches is wholly in sight, and so is the plate 
     ("/?longitude=90&anniversary=1", 1366, 600),
     ("/?longitude=90&anniversary=1", 800, 500),
   )
-  tab = open_window(address, width, height)
+  tab = open_paused(address, window: (width, height), minute: 720)
   (first, last) = ("Ouroboros", css(".spell:last-of-type button"))
   tab.focus(first)
   for (key, end) in [("tab", last), ("shift+tab", first)] {
@@ -55,7 +48,7 @@ test "whatever Tab or Shift+Tab reaches is wholly in sight, and so is the plate 
 }
 
 test "a click on a setting doesn't scroll the page, even after a Tab" {
-  tab = open_window("/", 1280, 720)
+  tab = open_paused("/", window: (1280, 720), minute: 720)
   tab.press_in("Day", "tab")
   tab.hover("Motto")
   before = tab.bounding_box(css(".plate")).y
