@@ -20,7 +20,7 @@ body { background: #0a0f20 }
 
 main {
   display: grid;
-  grid-template: "header stage almanac" auto "settings stage almanac" 1fr / 300px minmax(0, 1fr) 290px;
+  grid-template: "header stage commentary" auto "settings stage commentary" 1fr / 300px minmax(0, 1fr) 290px;
   gap: 0 32px;
   min-height: 100dvh;
   padding: 20px max(24px, 50vw - 900px);
@@ -30,7 +30,7 @@ main {
 
 main > header { grid-area: header }
 .settings { grid-area: settings }
-.almanac { grid-area: almanac }
+.commentary { grid-area: commentary }
 
 .stage {
   grid-area: stage;
@@ -173,7 +173,7 @@ button[aria-pressed="true"], button.primary { color: #20160a; background: var(--
 }
 
 @media (max-width: 1150px) {
-  main { grid-template: "header stage" auto "settings stage" auto "almanac stage" 1fr / 300px minmax(0, 1fr) }
+  main { grid-template: "header stage" auto "settings stage" auto "commentary stage" 1fr / 300px minmax(0, 1fr) }
 }
 
 @media (max-width: 760px) {

@@ -8,7 +8,8 @@ import ./runs {
 }
 import ./spells { Spell }
 
-// A sunrise is a lit minute after a dark one, and a sunset is a dark minute after a lit one.
+// The sun crossing the horizon. A sunrise is a lit minute after a dark one, and a sunset is a dark
+// minute after a lit one.
 pub data Crossing { minute: Int, is_sunrise: Bool }
 
 pub type Almanac {

@@ -242,10 +242,10 @@ test "the last day of the longest cycle can be engraved" {
 
 test "a visit too brief for the green path is engraved, and no note says that the tip never lands" {
   tab = open_tab("/?days=1&tilt=11&stretch=0.3&perihelion=300&latitude=69&pin=200")
-  expect tab.has_text(css(".own-path"), "only grazes the rim")
+  expect tab.has_text(css(".trail-note"), "only grazes the rim")
   tab.click("Engrave this day")
   expect legend(tab) == ["Your anniversary, day 1"] and only_stroke(tab).size == 3
-  expect tab.count(css(".own-path")) == 0
+  expect tab.count(css(".trail-note")) == 0
 }
 
 const grazed_plate = "/?days=365&tilt=1.6&stretch=0.017&perihelion=283&latitude=77.5&pin=105"

@@ -32,7 +32,7 @@ view Page() {
     </header>
     <div class="stage"><Sundial/><TimeBar/><Daylight/></div>
     <div class="settings"><Settings/><Keepsake/></div>
-    <div class="almanac"><Orrery/><SpellList/><Legend/><Account/></div>
+    <div class="commentary"><Orrery/><SpellList/><Legend/><Account/></div>
     <tooltips.Tooltips/>
     <toasts.ToastList/>
   </main>

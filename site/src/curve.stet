@@ -1,6 +1,6 @@
 // Follows the shadow through a series of moments, and joins only those that may be joined.
 import ./dial { Dial, Fate, field_radius }
-import ./instant { Instant, Tick }
+import ./instant { Instant, Grain }
 import ./point { Point, center }
 
 pub data Sample { instant: Instant, fate: Fate }
@@ -37,11 +37,11 @@ pub fn Curve.new(dial: Dial, instants: [Instant], is_loop: Bool) -> Curve {
   }
 
   // The samples that are added keep to the curve's time of day, or to its date.
-  claim every clock: Tick {
+  claim every clock: Grain {
     if every instant in instants { instant.clock == clock } { result.has_clock(clock) }
   }
 
-  claim every date: Tick {
+  claim every date: Grain {
     if every instant in instants { instant.date == date } { result.has_date(date) }
   }
 
@@ -50,7 +50,7 @@ pub fn Curve.new(dial: Dial, instants: [Instant], is_loop: Bool) -> Curve {
   for at, sample in asked {
     samples.push(sample)
     next = asked[following(at, asked.size, is_loop) else continue]
-    if crossing(dial, sample, next) is some(edge) { samples.push(sample_at(dial, edge)) }
+    if moment_at_rim(dial, sample, next) is some(edge) { samples.push(sample_at(dial, edge)) }
   }
 
   Curve { samples, is_loop }
@@ -161,7 +161,7 @@ fn following(at: Size, count: Size, is_loop: Bool) -> Size? {
 
 // If just one of two samples is marked, this finds the marked moment that's nearest the edge. A
 // long shadow moves fast, so without it a curve would stop well short of the rim.
-fn crossing(dial: Dial, first: Sample, second: Sample) -> Instant? {
+fn moment_at_rim(dial: Dial, first: Sample, second: Sample) -> Instant? {
   match (first.fate is :marked(_), second.fate is :marked(_)) {
     (true, false) => last_marked(dial, first.instant, second.instant)
     (false, true) => last_marked(dial, second.instant, first.instant)

@@ -88,7 +88,7 @@ view Today(almanac: Almanac) {
       }
       for at, crossing in @listed key at {
         is_next = @crossings.is_empty()
-        <Visit
+        <MinuteButton
           minute={crossing.minute}
           label={
             if is_next {
@@ -110,12 +110,13 @@ view Records(almanac: Almanac) {
     <p>{words.sunrise_count(almanac)}</p>
     for is_lit in [true, false] {
       span = almanac.longest(is_lit) else continue
-      <Visit minute={span.start} label={words.longest(almanac.design, span, is_lit)}/>
+      <MinuteButton minute={span.start} label={words.longest(almanac.design, span, is_lit)}/>
     }
   </div>
 }
 
-view Visit(minute: Int, label: Str, is_red: Bool = false) {
+// Pauses on the minute.
+view MinuteButton(minute: Int, label: Str, is_red: Bool = false) {
   <button
     class="small"
     class.is-backward={is_red}

@@ -12,7 +12,7 @@ import ./reversal { Reversal, find_reversals }
 import ./tally { Tally }
 import ./tracing
 
-// With more days than this in a cycle, the shadow's true path would fill the plate.
+// With more days than this in a cycle, the trail would fill the plate.
 const most_days_with_trail = 12
 
 pub data Engraving {
@@ -21,6 +21,7 @@ pub data Engraving {
   hour_lines: List<HourLine>,
   month_lines: List<MonthLine>,
   solstices: List<Curve>,
+  // The green path. A fast world has none.
   trail: Curve?,
   anniversary: Anniversary?,
   reversals: List<Reversal>,
@@ -61,7 +62,7 @@ pub fn Engraving.new(design: Design, chosen_day: DayNumber? = none) -> Engraving
   month_lines = lay_out_months(dial, numerals.map(numeral => numeral.frame()))
   solstices = [dial.midwinter(), dial.midsummer()].map(years => tracing.equal_date(dial, years))
   trail = if dial.world.cycle_days() <= most_days_with_trail {
-    some(tracing.whole_cycle(dial))
+    some(tracing.trail(dial))
   } else {
     none
   }
@@ -94,7 +95,7 @@ pub fn Engraving.new(design: Design, chosen_day: DayNumber? = none) -> Engraving
 }
 
 pub fn Engraving.has_serpent(self) -> Bool {
-  @reversals.any(reversal => reversal.ornament is not none)
+  @reversals.any(reversal => reversal.serpent is not none)
 }
 
 // An hour has no line if it never reaches the plate, or if it was thinned out.

@@ -15,10 +15,10 @@ test "the tally for a plain world's equator matches one worked out by hand" {
   expect engraving.tally.off_plate == 12 * 18
 }
 
-test "Mercury's spell is ornamented at noon, but not at midnight or on the horizon" {
+test "Mercury's spell has a serpent at noon, but not at midnight or on the horizon" {
   at_noon = Engraving(Design { dial: Dial { world: mercury, latitude: 45.0 }, hours: 24 }).reversals
   expect at_noon.size == 2
-  [place] = at_noon.filter_map(reversal => reversal.ornament) else panic("one should be seen")
+  [place] = at_noon.filter_map(reversal => reversal.serpent) else panic("one should be seen")
   expect place.distance_to(Point { x: 0.0, y: -10.0 }) < 0.01
 
   at_dusk = Engraving(Design {
@@ -26,7 +26,7 @@ test "Mercury's spell is ornamented at noon, but not at midnight or on the horiz
     hours: 24,
   }).reversals
 
-  expect at_dusk.size == 2 and at_dusk.all(reversal => reversal.ornament is none)
+  expect at_dusk.size == 2 and at_dusk.all(reversal => reversal.serpent is none)
 }
 
 test "on any dial, no medallion is under a mark" (dial: Dial) {

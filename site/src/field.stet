@@ -106,7 +106,7 @@ view Badge(month: Int, place: Point) {
 
 // The stretch that the shadow covers backward, with a star wherever it's seen to turn round.
 view Backward(reversal: Reversal) {
-  place = reversal.ornament else return
+  place = reversal.serpent else return
   samples = reversal.curve.samples
 
   <g class="serpent" transform="translate({place.x.to_fixed(1)} {place.y.to_fixed(1)})">

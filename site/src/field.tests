@@ -28,9 +28,7 @@ fn expect_field(design: Design) {
   expect_drawn(tab, ".solstice + .solstice", tracing.equal_date(dial, dial.midsummer()).segments())
 
   has_trail = dial.world.cycle_days() <= 12
-  if has_trail {
-    expect_drawn(tab, ".trail", tracing.whole_cycle(dial).segments())
-  }
+  if has_trail { expect_drawn(tab, ".trail", tracing.trail(dial).segments()) }
 
   expect tab.count(css(".month, .solstice, .trail")) == if has_trail { 15 } else { 14 }
 
@@ -89,7 +87,7 @@ fn expect_hours(tab: BrowserTab, design: Design, lines: [HourLine]) {
 }
 
 fn expect_spells(tab: BrowserTab, reversals: [Reversal]) {
-  seen = reversals.filter(reversal => reversal.ornament is not none)
+  seen = reversals.filter(reversal => reversal.serpent is not none)
   (serpents, reds) = (each_with_class(tab, "serpent"), each_with_class(tab, "backward"))
   expect serpents.size == seen.size and reds.size == seen.size
 
@@ -97,7 +95,7 @@ fn expect_spells(tab: BrowserTab, reversals: [Reversal]) {
   for at, reversal in seen {
     expect_drawn(tab, reds[at], reversal.curve.segments())
     place = place_of(tab.attribute(css(serpents[at]), "transform"))
-    expect reversal.ornament is some(mark) and place.distance_to(mark) < 0.1
+    expect reversal.serpent is some(mark) and place.distance_to(mark) < 0.1
 
     samples = reversal.curve.samples
     turns += [samples[0], samples[samples.size - 1]].filter_map(sample => sample.mark()?.point)

@@ -6,14 +6,14 @@ import ./words
 import ./workshop
 
 pub view Legend() {
-  live own_path = notices.own_path(workshop.engraved)
+  live trail_note = notices.trail_note(workshop.engraved)
 
   <section>
     <h2>"Reading the plate"</h2>
     <p class="faint">
       "The shadow's tip lies where the curve for the hour crosses the curve for the date."
     </p>
-    if @own_path is some(path) { <p class="own-path faint">{words.own_path_note(path)}</p> }
+    if @trail_note is some(note) { <p class="trail-note faint">{words.trail_note(note)}</p> }
     <ul class="legend">
       <Key meaning="An hour, from winter to summer">
         <path d="M-15,0H15" stroke={inks.ink} stroke-width="2"/>
@@ -47,7 +47,7 @@ pub view Legend() {
           <li>"On day {line.day}, your anniversary, the shadow's tip never lands on the plate."</li>
         }
       }
-      if @own_path == :on_plate {
+      if @trail_note == :on_plate {
         <Key meaning="The shadow's own path, day by day">
           <path
             d="M-14,0H15"

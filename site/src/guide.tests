@@ -24,24 +24,24 @@ fn has_green_path(tab: BrowserTab) -> Bool {
 test "a slow dial keeps the hours that its shadow never touches, and the page says why" {
   tab = open_tab("/?days=1&tilt=30&stretch=0&latitude=75")
   expect tab.count(css(".hour")) == 15
-  expect tab.texts(css(".own-path")) == [never_lands]
+  expect tab.texts(css(".trail-note")) == [never_lands]
   expect not has_green_path(tab) and not tab.is_visible(green_key)
 
   tab.type("Longitude", "180")
   expect tab.count(css(".hour")) == 15
-  expect tab.texts(css(".own-path")) == [keeps_to_green]
+  expect tab.texts(css(".trail-note")) == [keeps_to_green]
   expect has_green_path(tab) and tab.is_visible(green_key)
 }
 
 test "Earth and a bare plate have no note on longitudes, and no green path in the legend" {
   tab = open_tab("/?tilt=0&latitude=90")
   if each(false, true) { tab.click("Earth") }
-  expect tab.count(css(".own-path")) == 0 and not tab.is_visible(green_key)
+  expect tab.count(css(".trail-note")) == 0 and not tab.is_visible(green_key)
 }
 
 test "the note is for a sky that repeats within 12 days" {
   (days, notes) = each(("12", 1), ("13", 0), ("5.5", 1), ("6.5", 0))
-  expect open_tab("/?days={days}").count(css(".own-path")) == notes
+  expect open_tab("/?days={days}").count(css(".trail-note")) == notes
 }
 
 test "a visit that's too brief for the green path is said to graze the rim" {
@@ -50,7 +50,7 @@ test "a visit that's too brief for the green path is said to graze the rim" {
     ("days=0.5&tilt=10&stretch=0.688&perihelion=360&latitude=-90&longitude=-6&pin=67", 23 * 60, 2),
   )
   tab = open_tab("/?{query}")
-  expect tab.texts(css(".own-path")) == [only_grazes]
+  expect tab.texts(css(".trail-note")) == [only_grazes]
   expect not tab.has_text(css("main"), "never lands")
     and not tab.has_text(css("main"), "No hour reaches")
   expect tab.count(css(".plate .serpent")) == serpents
@@ -88,6 +88,6 @@ test "on any slow dial, the page points to the green path just when it's drawn" 
     or List.filled_by(minutes.in_cycle(design), minute => light_at(design, minute)).has(:on_plate)
   missed = if lands { only_grazes } else { never_lands }
   expect tab.is_visible(green_key) == has_green_path(tab)
-  expect tab.texts(css(".own-path")).join("")
+  expect tab.texts(css(".trail-note")).join("")
     == if has_green_path(tab) { keeps_to_green } else if is_bare { "" } else { missed }
 }

@@ -15,10 +15,10 @@ data Drift { by_spin: F64, by_orbit: F64 }
 // How many minutes, beginning with one that has this sun, are sure to have the same light.
 pub fn leap(design: Design, sun: Sun) -> Int {
   (dial, world) = (design.dial, design.dial.world)
-  whole_cycle = minutes.in_cycle(design)
+  total = minutes.in_cycle(design)
 
   // Here the sun never leaves the horizon, so it's always dark.
-  if world.tilt == 0.0 and dial.latitude.abs() == 90.0 { return whole_cycle }
+  if world.tilt == 0.0 and dial.latitude.abs() == 90.0 { return total }
 
   // These are in radians a minute, and the orbit's is at perihelion.
   spin = mean_orbit(design) * (world.days_per_year() + 1.0)
@@ -42,8 +42,8 @@ pub fn leap(design: Design, sun: Sun) -> Int {
   )
 
   // The last of these minutes is at least one short of that time. The spare one allows for a
-  // date's being rounded to a tick, which is at most two thirds of a minute.
-  soonest.floor().to_int_clamped(1, whole_cycle)
+  // date's being rounded to a grain, which is at most two thirds of a minute.
+  soonest.floor().to_int_clamped(1, total)
 }
 
 // How many minutes, beginning with one whose sun doesn't put the tip on the plate, are sure not to.

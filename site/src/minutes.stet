@@ -2,7 +2,7 @@
 // They're numbered from 0, which is day 1 at 00:00, on through every day. Days count from 0 too.
 import ./design { Design }
 import ./dial { Fate }
-import ./instant { Instant, ticks }
+import ./instant { Instant, grains_per_turn }
 import ./sky { Sun }
 import ./spells { Spell }
 
@@ -27,7 +27,7 @@ pub fn clock_of(design: Design, minute: Int) -> Int { minute % in_day(design) }
 
 // What the Clock reads at any moment. That's the nearest minute, but never the next midnight.
 pub fn clock_nearest(design: Design, instant: Instant) -> Int {
-  min((instant.clock * in_day(design) + ticks / 2) / ticks, in_day(design) - 1)
+  min((instant.clock * in_day(design) + grains_per_turn / 2) / grains_per_turn, in_day(design) - 1)
 }
 
 // The last day runs into the first, so a minute that's past the end of the cycle comes round again.
@@ -37,7 +37,7 @@ pub fn instant_of(design: Design, minute: Int) -> Instant {
 }
 
 // Where a day's path ends. After the last day that isn't quite minute 0, since a date that's
-// halfway between two ticks is rounded the other way there.
+// halfway between two grains is rounded the other way there.
 pub fn midnight_after(design: Design, day: Int) -> Instant { design.dial.instant_at(F64(day + 1)) }
 
 pub fn sun_at(design: Design, minute: Int) -> Sun { design.dial.sun(instant_of(design, minute)) }
@@ -58,7 +58,7 @@ pub spec fn shown(design: Design, minute: Int) -> Light {
 
 // The whole minutes of a spell, of which a brief one may have none.
 pub fn of_spell(design: Design, spell: Spell) -> Span {
-  // A minute's date is rounded to a tick, which can move it into the spell or out of it. So this
+  // A minute's date is rounded to a grain, which can move it into the spell or out of it. So this
   // begins with the minute just outside each end, and trims. Adding 1 reaches the minute after the
   // spell, and adding 2 takes that one in, since `end` itself is left out.
   var start = latest_by(design, spell.start), end = latest_by(design, spell.end) + 2

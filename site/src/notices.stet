@@ -6,12 +6,12 @@ import ./landing { ever_lands, is_no_landing_leapt, lands_at_some_minute }
 pub type Miss = only_grazes | never_lands
 
 // The curves serve every longitude, so a slow dial's own shadow may never touch them.
-pub type OwnPath = on_plate | missed(Miss)
+pub type TrailNote = on_plate | missed(Miss)
 
 // The note under "Reading the plate". It's none if the world is too fast to have a trail, or if the
 // plate is bare. It's also none if the tip lands so briefly that only the anniversary's closer
 // samples see it.
-pub fn own_path(engraving: Engraving) -> OwnPath? {
+pub fn trail_note(engraving: Engraving) -> TrailNote? {
   // Nobody is pointed to a trail that isn't on the plate.
   claim (result == :on_plate) == (engraving.trail is some(curve) and curve.has_a_mark())
   claim (result is some(:missed(_)))
@@ -44,7 +44,7 @@ fn miss_of(engraving: Engraving) -> Miss {
 // If the leaps are safe, the tip is said never to land just when no minute shows it on the plate,
 // and no serpent does.
 spec fn is_true_to_say(engraving: Engraving, miss: Miss) -> Bool {
-  has_serpent = any reversal in engraving.reversals { reversal.ornament is not none }
+  has_serpent = any reversal in engraving.reversals { reversal.serpent is not none }
   is_seen = lands_at_some_minute(engraving.design) or has_serpent
   if is_no_landing_leapt(engraving.design) { (miss == :never_lands) == not is_seen } else { true }
 }

@@ -2,7 +2,7 @@
 // they check, but they have to stay apart from it, or one slip would change both.
 import ./design { Design }
 import ./dial { Dial }
-import ./instant { Instant, ticks }
+import ./instant { Instant, grains_per_turn }
 import ./minutes { Light }
 
 // What the shadow does at one minute of the cycle, worked out by itself.
@@ -19,5 +19,5 @@ pub fn light_at(design: Design, minute: Int) -> Light {
 // Whether the date is from midwinter up to midsummer, which is left out.
 pub fn is_before_midsummer(dial: Dial, at: Instant) -> Bool {
   (winter, summer) = (Instant(dial.midwinter(), 0.0).date, Instant(dial.midsummer(), 0.0).date)
-  (at.date - winter).floor_mod(ticks) < (summer - winter).floor_mod(ticks)
+  (at.date - winter).floor_mod(grains_per_turn) < (summer - winter).floor_mod(grains_per_turn)
 }

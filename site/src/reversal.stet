@@ -9,23 +9,23 @@ import ./tracing
 // A serpent is at most this wide, from its head to its far side. Two this far apart never touch.
 const serpent_width = 88.0
 
-// One backward spell, as it's seen from a dial. `ornament` is the middle of its serpent.
+// One backward spell, as it's seen from a dial. `serpent` is where its serpent is centered.
 pub type Reversal {
   pub readonly spell: Spell,
   pub readonly curve: Curve,
-  pub readonly ornament: Point?,
+  pub readonly serpent: Point?,
 }
   // Every spell that the plate sees has a serpent, on one of its own marks, and no other has one.
-  claim (@ornament is none) == every sample in @curve.samples { sample.fate is not :marked(_) }
-  claim if @ornament is some(place) {
+  claim (@serpent is none) == every sample in @curve.samples { sample.fate is not :marked(_) }
+  claim if @serpent is some(place) {
     any sample in @curve.samples { identical(sample.fate, :marked(place)) }
   }
 
 // The best light that the spell has at this dial, which is what the list says of it.
 pub fn Reversal.light(self) -> Light {
-  claim (result == :on_plate) == (@ornament is not none)
+  claim (result == :on_plate) == (@serpent is not none)
 
-  if @ornament is not none { return :on_plate }
+  if @serpent is not none { return :on_plate }
   if @curve.samples.all(sample => sample.fate is :dark) { :dark } else { :off_plate }
 }
 
@@ -63,7 +63,7 @@ pub fn find_reversals(design: Design) -> List<Reversal> {
 
   // A serpent lies on an earlier one only if it would at every one of its marks.
   claim every at, reversal in result {
-    if reversal.ornament is some(place) and is_on_a_serpent(place, result[..at]) {
+    if reversal.serpent is some(place) and is_on_a_serpent(place, result[..at]) {
       every mark in reversal.curve.marks() { is_on_a_serpent(mark.point, result[..at]) }
     }
   }
@@ -71,8 +71,8 @@ pub fn find_reversals(design: Design) -> List<Reversal> {
   var reversals = List<Reversal>()
   for spell in spells_in_order(design.dial) {
     curve = tracing.during(design, spell)
-    ornament = serpent_place(curve.marks(), reversals.filter_map(earlier => earlier.ornament))
-    reversals.push(Reversal { spell, curve, ornament })
+    serpent = serpent_place(curve.marks(), reversals.filter_map(earlier => earlier.serpent))
+    reversals.push(Reversal { spell, curve, serpent })
   }
 
   reversals
@@ -115,6 +115,6 @@ fn is_clear(place: Point, taken: [Point]) -> Bool {
 
 spec fn is_on_a_serpent(place: Point, reversals: [Reversal]) -> Bool {
   any reversal in reversals {
-    reversal.ornament is some(other) and not (place.distance_to(other) >= serpent_width)
+    reversal.serpent is some(other) and not (place.distance_to(other) >= serpent_width)
   }
 }

@@ -70,8 +70,8 @@ test "on any slow world, a serpent moves only to get clear, and no farther than 
     dial = Dial { ..drawn, world, latitude: F64(latitude) }
     for reversal in find_reversals(Design { dial }) {
       points = reversal.curve.marks().map(mark => mark.point)
-      expect (reversal.ornament is none) == points.is_empty()
-      place = reversal.ornament else continue
+      expect (reversal.serpent is none) == points.is_empty()
+      place = reversal.serpent else continue
       usual = points[points.size / 2]
       clear = points.filter(point => not earlier.any(other => point.distance_to(other) < 88.0))
       expect if clear.is_empty() { place == usual } else { clear.has(place) }

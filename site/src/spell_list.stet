@@ -16,7 +16,7 @@ pub view SpellList() {
 }
 
 view SpellRow(reversal: Reversal) {
-  live is_seen = reversal.ornament is not none
+  live is_seen = reversal.serpent is not none
   live viewpoint = if @is_seen {
     some(workshop.dial.longitude)
   } else {

@@ -44,7 +44,7 @@ test "a spell in the polar night can't be seen from any longitude" {
   tab = open_tab("/?latitude=90")
   expect tab.count(css(".spell")) == 2 and tab.count(css(".spell button")) == 0
   tab.click("Earth")
-  expect tab.count(css(".spell")) == 0 and tab.has_text(css(".almanac"), "never turns back")
+  expect tab.count(css(".spell")) == 0 and tab.has_text(css(".commentary"), "never turns back")
 }
 
 // This far north only the ends of the spell can reach the plate, and only if one comes near noon.

@@ -44,9 +44,9 @@ pub fn equal_date(dial: Dial, years: F64) -> Curve {
   Curve(dial, instants, is_loop: true)
 }
 
-// The path that the shadow really takes, with the date and the clock both running, until it
+// The green path, which the shadow really takes with the date and the clock both running, until it
 // repeats.
-pub fn whole_cycle(dial: Dial) -> Curve {
+pub fn trail(dial: Dial) -> Curve {
   claim result.is_cast_by(dial) and result.is_loop
 
   world = dial.world

@@ -1,4 +1,4 @@
-import ./instant { Tick, ticks }
+import ./instant { Grain, grains_per_turn }
 import ./point { center }
 import ./sky
 import ./spells
@@ -39,7 +39,7 @@ test "under the midnight sun, the ends of a spell aren't joined" {
 test "on Mercury, the shadow goes east all day, except in the spell" {
   dial = Dial { world: mercury, latitude: 30.0 }
   spell = spells.find(mercury)[0]
-  westward = whole_cycle(dial).segments().filter(cut => cut.to.point.x < cut.from.point.x)
+  westward = trail(dial).segments().filter(cut => cut.to.point.x < cut.from.point.x)
   expect not westward.is_empty()
   expect westward.all(cut => spell.covers(cut.from.instant.halfway_to(cut.to.instant).year_part()))
 }
@@ -51,25 +51,25 @@ fn with_half_days(dial: Dial, half_days: TrailHalfDays) -> Dial {
   Dial { ..dial, world: World { ..dial.world, half_days } }
 }
 
-// The ticks of the date and of the clock that pass along a curve, if time only runs forward. A
+// The grains of the date and of the clock that pass along a curve, if time only runs forward. A
 // sample that's out of order adds a whole year or a whole day.
 fn time_along(curve: Curve) -> (Int, Int) {
   count = curve.samples.size
   var date = 0, clock = 0
   for at in 0..(if curve.is_loop { count } else { count - 1 }) {
     (from, to) = (curve.samples[at].instant, curve.samples[(at + 1) % count].instant)
-    date += ticks_until(from.date, to.date)
-    clock += ticks_until(from.clock, to.clock)
+    date += grains_until(from.date, to.date)
+    clock += grains_until(from.clock, to.clock)
   }
 
   (date, clock)
 }
 
-fn ticks_until(from: Tick, to: Tick) -> Int { (to - from).floor_mod(ticks) }
+fn grains_until(from: Grain, to: Grain) -> Int { (to - from).floor_mod(grains_per_turn) }
 
 test "an hour goes once round the year, and a date once round the clock" (dial: Dial, at: Instant) {
-  expect time_along(equal_time(dial, at.day_part())) == (ticks, 0)
-  expect time_along(equal_date(dial, at.year_part())) == (0, ticks)
+  expect time_along(equal_time(dial, at.day_part())) == (grains_per_turn, 0)
+  expect time_along(equal_date(dial, at.year_part())) == (0, grains_per_turn)
 }
 
 test "the trail goes once round its cycle, and a spell from its start to its end" (
@@ -78,13 +78,13 @@ test "the trail goes once round its cycle, and a spell from its start to its end
 ) {
   dial = with_half_days(drawn, half_days)
   (years, days) = if half_days % 2 == 0 { (1, half_days / 2) } else { (2, half_days) }
-  expect time_along(whole_cycle(dial)) == (years * ticks, days * ticks)
+  expect time_along(trail(dial)) == (years * grains_per_turn, days * grains_per_turn)
 
   for spell in spells.find(dial.world) {
     curve = during(Design { dial }, spell)
     (date, clock) = time_along(curve)
-    expect (F64(date) / F64(ticks)).is_near(spell.length(), 1e-6)
-    expect (F64(clock) / F64(ticks)).is_near(spell.length() * F64(half_days) / 2.0, 1e-6)
+    expect (F64(date) / F64(grains_per_turn)).is_near(spell.length(), 1e-6)
+    expect (F64(clock) / F64(grains_per_turn)).is_near(spell.length() * F64(half_days) / 2.0, 1e-6)
     late = curve.samples[0].instant.year_part() - spell.start
     expect late.is_near(late.round(), 1e-6)
   }
@@ -114,7 +114,7 @@ test "no darkness hides between two joined marks, even with the shortest pin" (
   dial = Dial { ..with_half_days(drawn, half_days), pin_height: 40 }
   expect is_lit_throughout(dial, equal_time(dial, at.day_part()))
   expect is_lit_throughout(dial, equal_date(dial, at.year_part()))
-  expect is_lit_throughout(dial, whole_cycle(dial))
+  expect is_lit_throughout(dial, trail(dial))
   expect spells.find(dial.world)
     .all(spell => is_lit_throughout(dial, during(Design { dial }, spell)))
 }
@@ -176,8 +176,8 @@ fn longest_stride(world: World, curve: Curve) -> F64 {
   var longest = 0.0
   for at in 0..(if curve.is_loop { count } else { count - 1 }) {
     (from, to) = (curve.samples[at].instant, curve.samples[(at + 1) % count].instant)
-    years = F64(ticks_until(from.date, to.date)) / F64(ticks)
-    days = F64(ticks_until(from.clock, to.clock)) / F64(ticks)
+    years = F64(grains_until(from.date, to.date)) / F64(grains_per_turn)
+    days = F64(grains_until(from.clock, to.clock)) / F64(grains_per_turn)
     along_orbit = orbit.true_anomaly(world.stretch, from.year_part() + years)
       - orbit.true_anomaly(world.stretch, from.year_part())
     longest = max(longest, along_orbit.to_degrees() + 360.0 * (years + days))
@@ -203,7 +203,7 @@ test "the sun has no time to set between two samples of an hour, a date or a tra
     expect has_no_time_to_set(dial, equal_date(dial, 0.0))
     for count in 1..=24 {
       slow = with_half_days(dial, TrailHalfDays.of(count) else continue)
-      expect has_no_time_to_set(slow, whole_cycle(slow))
+      expect has_no_time_to_set(slow, trail(slow))
     }
   }
 }
@@ -243,7 +243,8 @@ test "a day's path runs from one midnight to the next, in order" (chosen: SomeDa
   curve = through_day(chosen.design(), day)
   (date, clock) = time_along(curve)
   expect curve.samples[0].instant == dial.instant_at(F64(day))
-  expect clock == ticks and F64(date).is_near(F64(ticks) / dial.world.days_per_year(), 1.0)
+  expect clock == grains_per_turn
+    and F64(date).is_near(F64(grains_per_turn) / dial.world.days_per_year(), 1.0)
 }
 
 test "no darkness hides in a day's path, and it only breaks at the rim" (chosen: SomeDay) {

@@ -3,7 +3,7 @@ import ./almanac { Almanac, Crossing }
 import ./design { Design, Setting }
 import ./dial { Dial, Fate }
 import ./minutes { Light, Span }
-import ./notices { Miss, OwnPath }
+import ./notices { Miss, TrailNote }
 import ./reversal { Reversal }
 import ./sky { Sun }
 import ./spells { Spell }
@@ -97,8 +97,8 @@ pub fn spell_story(world: World, reversal: Reversal) -> Text {
   "The sun gives back {if retreat < 0.1 { "under 0.1°" } else { degrees(retreat) }}{ending}"
 }
 
-pub fn own_path_note(path: OwnPath) -> Text {
-  ending = match path {
+pub fn trail_note(note: TrailNote) -> Text {
+  ending = match note {
     :on_plate => "This dial's own shadow keeps to the green path."
     :missed(miss) => "Here the shadow's tip {missing(miss)}, so try another longitude."
   }
