@@ -8,6 +8,18 @@ import ./thinning { Frame }
 // The middle of the ring of numerals that goes round the field.
 const ring_radius = field_radius + 21.0
 const numeral_height = 20.0
+
+// How far the middle of a numeral in the field is from its anchor.
+const numeral_gap = 15.0
+
+// That gap and half the numeral's height come to about this much. So with an anchor that's any
+// nearer the rim, the numeral could run over it, and goes in the ring instead.
+const numeral_reach = 24.0
+
+// A numeral that's turned farther than this would be upside down, so it's turned the other way up.
+// It's a little past a right angle, so that those around due east and due west all face one way.
+const steepest_turn = 0.6 * pi
+
 const tick_length = 12.0
 pub const badge_radius = 9.0
 
@@ -17,16 +29,16 @@ pub data Numeral { text: Text, middle: Point, turn: F64 }
 // A numeral stands beside `anchor`, a mark on its line. That's either at the rim, and then the
 // numeral goes in the ring, or on the curve for midwinter, beyond which the plate is bare.
 pub fn Numeral.new(hour: Int, dial: Dial, anchor: Point) -> Numeral {
-  is_in_ring = anchor.distance_to(center) > field_radius - 24.0
+  is_in_ring = anchor.distance_to(center) > field_radius - numeral_reach
   bearing = if is_in_ring { center.bearing_to(anchor) } else { winterward(dial, anchor) }
   Numeral {
     text: roman(hour),
     middle: if is_in_ring {
       Point.polar(ring_radius, bearing)
     } else {
-      anchor.plus(Point.polar(15.0, bearing))
+      anchor.plus(Point.polar(numeral_gap, bearing))
     },
-    turn: if bearing.abs() > 0.6 * pi { bearing + pi } else { bearing },
+    turn: if bearing.abs() > steepest_turn { bearing + pi } else { bearing },
   }
 }
 
@@ -136,6 +148,21 @@ pub fn badge_place(marks: [Mark], taken: [Frame]) -> Point? {
 
 pub data Disk { middle: Point, radius: F64 }
 
+// How far from the center a medallion is tried. The steps are finer toward the rim, where there's
+// little room to spare, and the last is about as far out as `least_room` allows.
+const medallion_distances = [150.0, 200.0, 240.0, 260.0, 280.0, 300.0, 320.0]
+
+// The bearings that are tried, in eighths of a turn: south, north, southeast, southwest, northeast
+// and northwest. Of two places that tie, the one that's tried first wins. East and west are left
+// out, since the morning's and the evening's lines run out to the rim there on most plates.
+const medallion_eighths = [4, 0, 3, 5, 1, 7]
+
+// A place needs a clear radius of this much, or its medallion would be too small to make out.
+const least_room = 55.0
+
+// The bare plate that's left between a medallion and the nearest point, or the rim.
+const medallion_margin = 16.0
+
 // Room for up to two medallions, clear of all the points and of each other. The best is first, and
 // a place off the north-south line has to be clearly roomier to be chosen.
 pub fn clearings(points: [Point]) -> List<Disk> {
@@ -148,12 +175,12 @@ pub fn clearings(points: [Point]) -> List<Disk> {
 
 fn empty_disks(points: [Point]) -> List<Disk> {
   var disks = List<Disk>()
-  for distance in [150.0, 200.0, 240.0, 260.0, 280.0, 300.0, 320.0] {
-    for eighth in [4, 0, 3, 5, 1, 7] {
+  for distance in medallion_distances {
+    for eighth in medallion_eighths {
       middle = Point.polar(distance, tau * F64(eighth) / 8.0)
       var room = field_radius - distance
       for point in points { room = min(room, point.distance_to(middle)) }
-      if room >= 55.0 { disks.push(Disk { middle, radius: room - 16.0 }) }
+      if room >= least_room { disks.push(Disk { middle, radius: room - medallion_margin }) }
     }
   }
 
