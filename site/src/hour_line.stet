@@ -70,6 +70,11 @@ fn by_importance(count: Size) -> List<Int> {
 
 // An hour as it would be with the plate to itself. It's none if the hour never reaches the plate.
 fn labeled_line(dial: Dial, hour: Int, curve: Curve) -> HourLine? {
+  claim (result is not none) == curve.has_a_mark()
+  claim if result is some(line) {
+    line.hour == hour and identical(line.curve, curve) and line.has_own_ink(dial)
+  }
+
   anchor = try anchor_among(curve.marks(), dial.midwinter())
   numeral = Numeral(hour, dial, anchor)
   is_numeral_pale = numeral.is_pale(dial, curve)
@@ -89,6 +94,15 @@ fn time_from_winter(years: F64, midwinter: F64) -> F64 {
 
 // The lines come most important first, and each is given the detail that it has room for.
 fn thinned(dial: Dial, ranked: [HourLine]) -> List<HourLine> {
+  proved require are_hours_distinct(ranked)
+  claim are_numerals_apart(result) and is_thinned_only_where_crowded(result)
+
+  // Nothing else about them changes.
+  claim result.size == ranked.size
+  claim every at, line in ranked {
+    identical(result[at], HourLine { ..line, detail: result[at].detail })
+  }
+
   details = thinning.thin(ranked.map(line => line.candidate(dial.pin_foot())))
   List.filled_by(ranked.size, at => HourLine { ..ranked[at], detail: details[at] })
 }
@@ -104,6 +118,12 @@ fn HourLine.candidate(self, pin_foot: Point) -> Candidate {
 
 pub spec fn HourLine.has_own_ink(self, dial: Dial) -> Bool {
   @is_numeral_pale == @numeral.is_pale(dial, @curve)
+}
+
+spec fn are_hours_distinct(lines: [HourLine]) -> Bool {
+  every a in 0..lines.size {
+    every b in 0..a { lines[a].hour != lines[b].hour }
+  }
 }
 
 pub spec fn are_numerals_apart(lines: [HourLine]) -> Bool {
