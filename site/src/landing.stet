@@ -39,10 +39,8 @@ pub spec fn lands_at_some_minute(design: Design) -> Bool {
 pub spec fn is_no_landing_leapt(design: Design) -> Bool {
   opaque
   every from in 0..minutes.in_cycle(design) {
-    end = min(
-      from + leap_to_landing(design, minutes.sun_at(design, from)),
-      minutes.in_cycle(design),
-    )
+    length = leap_to_landing(design, minutes.sun_at(design, from))
+    end = min(from + length, minutes.in_cycle(design))
     shown(design, from) == :on_plate
       or every minute in from..end { shown(design, minute) != :on_plate }
   }

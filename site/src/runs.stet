@@ -87,10 +87,8 @@ pub spec fn end_of_first(runs: [Run], count: Int) -> Int {
 pub spec fn are_leaps_safe(design: Design) -> Bool {
   opaque
   every from in 0..minutes.in_cycle(design) {
-    every minute in from..min(
-      from + leap(design, minutes.sun_at(design, from)),
-      minutes.in_cycle(design),
-    ) {
+    length = leap(design, minutes.sun_at(design, from))
+    every minute in from..min(from + length, minutes.in_cycle(design)) {
       shown(design, minute) == shown(design, from)
     }
   }
