@@ -137,3 +137,18 @@ test "the page has three columns from 1151 px wide, two from 761, and one below 
     }
   }
 }
+
+test "README.md's example shows what it says" {
+  tab = open_tab("/")
+  tab.click("Earth")
+  tab.type("Day length", "19")
+  tab.type("Orbit stretch", "0.5")
+  expect tab.address().contains("?days=2&tilt=23.4&stretch=0.5&perihelion=283&latitude=42&")
+  expect tab.value("Pin height") == "110"
+  expect tab.count(css(".plate .serpent")) == 1 and tab.count(css(".trail")) == 1
+  expect tab.texts(css(".motto")) == ["ETIAM SOL RETRO CEDIT"]
+  expect tab.texts(css(".spell .when")) == ["Day 1, 10:15 to 13:26"]
+  tab.click("Watch")
+  wait(3s)
+  expect tab.is_visible("It's moving backward!")
+}
